@@ -1,0 +1,24 @@
+# Notes
+
+## Open questions about the spec
+- **May a crop zoom in?** The spec holds a print back only if *no* crop is safe, and a tighter crop
+  can save a face near the photo's edge. So the planner zooms in, as little as it can, and says so.
+  It sets no lowest resolution.
+- **May an 8 x 10 be made as a 10 x 8?** No: a size is the picture's width and then its height, as
+  ordered. A print may lie sideways on the sheet, but its crop is never turned.
+- **What is "another family's picture"?** Any print of another order, even one from the same
+  family. If the photos file says whose a photo is, it's also a photo that isn't the ordering
+  family's, and a sealed order that asks for one is refused as a mistake in the input.
+- **What if a print is larger than the paper?** The spec doesn't say. It's reported and held back,
+  so that the other prints can go ahead.
+
+## Rules that must always hold
+1. No face is cut: every face on every print is inside the safe box.
+2. A print is held back only if no crop keeps its faces safe or the paper can't hold it, and the
+   technician is always told.
+3. A sealed order's sheets never carry another family's picture.
+4. Every other print appears exactly as many times as it was ordered, at the size ordered.
+5. No two prints overlap, and each keeps the cutting margins from its neighbors and the sheet's edge.
+6. No picture is stretched, and no crop reaches outside its photo.
+
+## Other rules that a user would notice
