@@ -1,0 +1,41 @@
+fn photo_of(id: Name, family: Name?) -> Photo {
+  Photo { id, family, width: 400, height: 600, faces: [] }
+}
+
+fn school_photos() -> List<Photo> {
+  [photo_of("ann", "Ames"), photo_of("bo", "Berg"), photo_of("class", none)]
+}
+
+fn ames_order(id: Name, sealed: Bool, photos: [Name]) -> Order {
+  prints = photos.map(photo => OrderLine { photo, width: 5, height: 7, quantity: 2 })
+  Order { id, family: "Ames", sealed, prints }
+}
+
+test "each line becomes an item, with its photo" {
+  orders = [ames_order("1", true, ["ann", "class"]), ames_order("2", false, ["bo"])]
+  found = items(orders, school_photos())
+  expect found.map(item => "{item.order} {item.is_sealed} {item.photo.id} {item.quantity}")
+    == ["1 true ann 2", "1 true class 2", "2 false bo 2"]
+  expect found.all(item => item.size == PrintSize { width: 5, height: 7 })
+}
+
+test "a line for no prints is left out" {
+  var order = ames_order("1", false, ["ann"])
+  order.prints[0].quantity = 0
+  expect items([order], school_photos()).is_empty()
+}
+
+test "every mistake is reported at once" {
+  orders = [ames_order("1", true, ["bo", "cy"]), ames_order("1", false, [])]
+  _ = items(orders, school_photos() + [photo_of("ann", "Ames")]) catch mistakes {
+    expect mistakes.all.map(mistake => mistake.message()) == [
+      "photo ann is listed more than once",
+      "order 1 is sealed, but asks for photo bo, which is another family's",
+      "order 1 asks for photo cy, which isn't listed",
+      "order 1 is listed more than once",
+    ]
+    return
+  }
+
+  panic("the mistakes were accepted")
+}

@@ -1,0 +1,43 @@
+// The paper, and what the cutter needs around each print.
+import json { Json }
+import ./measure { Length, Margin, PrintSize }
+
+pub type Unit = inches | centimeters | millimeters
+
+pub data Paper {
+  unit: Unit,
+  width: Length,
+  height: Length,
+  edge_margin: Margin,  // left blank along each edge of a sheet
+  gap: Margin,          // left blank between two prints
+  safe_inset: Margin,   // from each edge of a print to its safe box
+}
+  where 2 * edge_margin.units < min(width.units, height.units),
+    "edge_margin leaves no room for prints"
+
+Paper is Json
+
+pub fn Paper.usable_width(self) -> measure.Measure { @width - @edge_margin * 2 }
+pub fn Paper.usable_height(self) -> measure.Measure { @height - @edge_margin * 2 }
+
+// Whether a print fits between the margins, upright or on its side.
+pub fn Paper.can_hold(self, size: PrintSize) -> Bool {
+  (size.width <= @usable_width() and size.height <= @usable_height())
+    or (size.height <= @usable_width() and size.width <= @usable_height())
+}
+
+test "a print fits if it can lie either way between the margins" {
+  paper = Paper {
+    unit: :inches,
+    width: 10.5,
+    height: 8.5,
+    edge_margin: 0.25,
+    gap: 1,
+    safe_inset: 0,
+  }
+
+  expect paper.can_hold(PrintSize { width: 10, height: 8 })
+  expect paper.can_hold(PrintSize { width: 8, height: 10 })
+  expect not paper.can_hold(PrintSize { width: 8, height: 10.00001 })
+  expect not paper.can_hold(PrintSize { width: 8.00001, height: 10 })
+}
