@@ -1,0 +1,98 @@
+// Fills one sheet with rectangles. Each block of them goes in the corner of a free space, and the
+// rest of that space is split by a straight cut, so a guillotine can take any layout apart.
+
+// A print's side and a gap, in a Measure's last place. The limit keeps an area inside an Int.
+pub type Side = Int where 1 <= it <= 2_000_000_000
+
+pub data Shape { width: Side, height: Side }
+
+pub fn Shape.area(self) -> Int { @width * @height }
+fn Shape.turned(self) -> Shape { Shape { width: @height, height: @width } }
+
+// A shape that's wanted, and what it's worth to place one.
+pub data Piece { shape: Shape, value: F64 }
+
+// A grid of copies of one piece. `shape` is the piece's as it lies on the sheet.
+pub data Block { piece: Size, shape: Shape, x: Int, y: Int, columns: Int, rows: Int }
+
+pub fn Block.count(self) -> Int { @columns * @rows }
+
+data Space { x: Int, y: Int, width: Int, height: Int }
+
+// The first cut beside a block: below it and across its whole space, or to its right and down.
+type Cut = across | down
+
+// A sheet that's partly filled. `wanted` says how many more of each piece it may take.
+type Draft { blocks: List<Block> = [], spaces: List<Space>, wanted: List<Int>, value: F64 = 0.0 }
+
+// Returns a layout with at most `wanted[i]` of piece i. It's empty only if no wanted piece fits.
+pub fn fill(sheet: Shape, pieces: [Piece], wanted: [Int]) -> List<Block> {
+  require wanted.size == pieces.size
+
+  whole = Space { x: 0, y: 0, width: sheet.width, height: sheet.height }
+  var draft = Draft { spaces: [whole], wanted }
+  draft.finish_greedily(pieces)
+  draft.blocks
+}
+
+// Gives each space as many as it holds of the most valuable piece that fits.
+fn Draft.finish_greedily(edit self, pieces: [Piece]) {
+  while @spaces.pop() is some(space) {
+    var best: Size? = none
+    for index, piece in pieces {
+      if @wanted[index] == 0 or not space.holds_either_way(piece.shape) { continue }
+      if best is some(other) and pieces[other].value >= piece.value { continue }
+      best = index
+    }
+
+    index = best else continue
+    upright = space.largest_block(index, pieces[index].shape, @wanted[index])
+    turned = space.largest_block(index, pieces[index].shape.turned(), @wanted[index])
+    block = if turned.count() > upright.count() { turned } else { upright }
+    @place(block, space, space.roomiest_cut(block), pieces[index].value)
+  }
+}
+
+fn Draft.place(edit self, block: Block, space: Space, cut: Cut, piece_value: F64) {
+  @blocks.push(block)
+  @wanted[block.piece] -= block.count()
+  @value += F64(block.count()) * piece_value
+
+  // The smaller space is filled first, since fewer pieces suit it.
+  (right, below) = space.split(block, cut)
+  for rest in if right.area() > below.area() { [right, below] } else { [below, right] } {
+    if rest.area() > 0 { @spaces.push(rest) }
+  }
+}
+
+fn Space.area(self) -> Int { @width * @height }
+fn Space.holds(self, shape: Shape) -> Bool { shape.width <= @width and shape.height <= @height }
+fn Space.holds_either_way(self, shape: Shape) -> Bool { @holds(shape) or @holds(shape.turned()) }
+
+// Returns as many full rows as there's room and demand for, which is none if the shape doesn't fit.
+fn Space.largest_block(self, piece: Size, shape: Shape, wanted: Int) -> Block {
+  columns = min(@width / shape.width, wanted)
+  rows = if columns == 0 { 0 } else { min(@height / shape.height, wanted / columns) }
+  Block { piece, shape, x: @x, y: @y, columns, rows }
+}
+
+// Returns what's left to the right of a block in this space's corner, and below it.
+fn Space.split(self, block: Block, cut: Cut) -> (Space, Space) {
+  width = block.columns * block.shape.width
+  height = block.rows * block.shape.height
+  (right_height, below_width) = match cut {
+    :across => (height, @width)
+    :down => (@height, width)
+  }
+
+  right = Space { x: @x + width, y: @y, width: @width - width, height: right_height }
+  below = Space { x: @x, y: @y + height, width: below_width, height: @height - height }
+  (right, below)
+}
+
+// Returns the cut that leaves the largest space in one piece.
+fn Space.roomiest_cut(self, block: Block) -> Cut {
+  (_, below) = @split(block, :across)
+  (right, _) = @split(block, :down)
+  if below.area() >= right.area() { :across } else { :down }
+}

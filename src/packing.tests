@@ -1,0 +1,80 @@
+import ./layout { Side }
+
+fn demand(width: Side, height: Side, count: Int) -> Demand {
+  Demand { shape: Shape { width, height }, count }
+}
+
+fn sheets_for(width: Side, height: Side, demands: [Demand]) -> Int {
+  sheet_count(pack(Shape { width, height }, demands))
+}
+
+expect sheets_for(8, 10, []) == 0
+expect sheets_for(8, 10, [demand(4, 5, 9)]) == 3
+
+test "pieces are turned to fit, and small ones fill the gaps" {
+  expect sheets_for(10, 8, [demand(8, 10, 2)]) == 2
+  expect sheets_for(12, 10, [demand(8, 10, 50), demand(4, 5, 100)]) == 50
+}
+
+data Rectangle { left: Int, top: Int, right: Int, bottom: Int }
+
+fn rectangles(blocks: [Block]) -> List<Rectangle> {
+  var all = List<Rectangle>()
+  for block in blocks {
+    for index in 0..block.count() {
+      left = block.x + index % block.columns * block.shape.width
+      top = block.y + index / block.columns * block.shape.height
+      all.push(Rectangle {
+        left,
+        top,
+        right: left + block.shape.width,
+        bottom: top + block.shape.height,
+      })
+    }
+  }
+
+  all
+}
+
+// Whether cuts from edge to edge can part all of the rectangles. If so, none overlap.
+fn suits_guillotine(all: [Rectangle]) -> Bool {
+  if all.size <= 1 { return true }
+  for edge in all {
+    for (before, after) in [
+      (all.filter(r => r.right <= edge.right), all.filter(r => r.left >= edge.right)),
+      (all.filter(r => r.bottom <= edge.bottom), all.filter(r => r.top >= edge.bottom)),
+    ] {
+      if not after.is_empty() and before.size + after.size == all.size {
+        return suits_guillotine(before) and suits_guillotine(after)
+      }
+    }
+  }
+
+  false
+}
+
+type SmallSide = Int where 1 <= it <= 12
+type SmallCount = Int where 1 <= it <= 30
+type FewDemands = List<(SmallSide, SmallSide, SmallCount)> where it.size <= 8
+
+test "exactly what's demanded is placed, where a guillotine can cut it out" (
+  wishes: FewDemands,
+  extra_height: SmallSide,
+) {
+  sheet = Shape { width: 12, height: 11 + extra_height }
+  demands = wishes.map(((width, height, count)) => demand(width, height, count))
+  var placed = List.filled(demands.size, 0)
+  for run in pack(sheet, demands) {
+    all = rectangles(run.blocks)
+    expect run.sheets > 0 and not all.is_empty() and suits_guillotine(all)
+    expect all.all(r => r.left >= 0 and r.top >= 0 and r.right <= 12 and r.bottom <= sheet.height)
+    for block in run.blocks {
+      asked = demands[block.piece].shape
+      expect block.shape == asked
+        or block.shape == Shape { width: asked.height, height: asked.width }
+      placed[block.piece] += block.count() * run.sheets
+    }
+  }
+
+  expect placed == demands.map(each_demand => each_demand.count)
+}
