@@ -9,6 +9,10 @@ pub data Shape { width: Side, height: Side }
 pub fn Shape.area(self) -> Int { @width * @height }
 fn Shape.turned(self) -> Shape { Shape { width: @height, height: @width } }
 
+pub fn Shape.upright(self) -> Shape {
+  if @width <= @height { self } else { @turned() }
+}
+
 // A shape that's wanted, and what it's worth to place one.
 pub data Piece { shape: Shape, value: F64 }
 

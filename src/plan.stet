@@ -1,0 +1,75 @@
+// The whole plan: what becomes of each item, and the sheets that carry the prints.
+import ./crop { Crop }
+import ./imposition
+import ./job { Item }
+import ./paper { Paper }
+import ./sheet { Sheet }
+
+pub type Decision = print(Crop) | hold(HoldReason)
+
+pub table HoldReason | message: Str {
+  too_large          | "the print doesn't fit between the paper's margins"
+  no_safe_crop       | "no crop keeps every face inside the safe box"
+}
+
+// `decisions` has an entry for each item. The rules are on the type, so no report can be given a
+// plan that breaks one.
+pub type Plan {
+  pub readonly paper: Paper,
+  pub readonly items: List<Item>,
+  pub readonly decisions: List<Decision>,
+  pub readonly sheets: List<Sheet>,
+}
+  claim @decisions.size == @items.size
+  claim every index, item in @items { @decisions[index].is_right_for(item, @paper) }
+  claim every index, item in @items {
+    sheet.times_printed(@sheets, index)
+      == if @decisions[index] is :print(_) { item.quantity } else { 0 }
+  }
+  claim every page in @sheets {
+    page.keeps_margins(@paper, @items)
+      and page.keeps_gaps(@paper, @items)
+      and page.keeps_seal(@items)
+  }
+
+spec fn Decision.is_right_for(self, item: Item, paper: Paper) -> Bool {
+  across = paper.width.units - 2 * paper.edge_margin.units
+  down = paper.height.units - 2 * paper.edge_margin.units
+  (width, height) = (item.size.width.units, item.size.height.units)
+  match self {
+    :print(chosen) => chosen.is_safe_for(item.photo, item.size, paper.safe_inset)
+    :hold(:no_safe_crop) => crop.has_no_safe_crop(item.photo, item.size, paper.safe_inset)
+    :hold(:too_large) => (width > across or height > down) and (height > across or width > down)
+  }
+}
+
+pub fn Plan.new(paper: Paper, items: [Item]) -> Plan {
+  claim result.paper == paper and result.items == items
+
+  // A family never gets a print with a face cut, whichever sheet it's on.
+  claim every page in result.sheets {
+    every print in page.prints {
+      result.decisions[print.item] is :print(chosen)
+        and chosen.is_safe_for(items[print.item].photo, items[print.item].size, paper.safe_inset)
+    }
+  }
+
+  decisions = items.map(item => decide(item, paper))
+  copies = List.filled_by(items.size, index => if decisions[index] is :print(_) {
+    items[index].quantity
+  } else {
+    0
+  })
+
+  sheets = imposition.propose(paper, items, copies)
+  if not sheet.are_sound(sheets, paper, items, copies) { panic("the packer broke a rule") }
+  Plan { paper, items, decisions, sheets }
+}
+
+fn decide(item: Item, paper: Paper) -> Decision {
+  claim result.is_right_for(item, paper)
+
+  if not paper.can_hold(item.size) { return :hold(:too_large) }
+  chosen = crop.choose(item.photo, item.size, paper.safe_inset) else return :hold(:no_safe_crop)
+  :print(chosen)
+}

@@ -1,0 +1,88 @@
+import ./measure { Length, Margin }
+import ./photo { Face, Photo }
+import ./samples { item, sealed, twelve_by_eighteen }
+
+// The orders on each sheet, with a name for each print.
+fn orders_by_sheet(items: [Item]) -> List<Text> {
+  plan = Plan.new(twelve_by_eighteen, items)
+  plan.sheets.map(page => page.prints.map(print => items[print.item].order).sorted().join(""))
+}
+
+fn with_face_on_edge(take good: Item) -> Item {
+  face = Face { x: 0, y: 100, width: 50, height: 50 }
+  Item { ..good, photo: Frozen.of(Photo { id: "edge", width: 400, height: 600, faces: [face] }) }
+}
+
+expect orders_by_sheet([]).is_empty()
+
+test "open orders share a sheet, and sealed ones don't" {
+  (a, b, c, d) = (item("a", 4, 6, 1), item("b", 4, 6, 2), item("c", 5, 7, 1), item("d", 6, 4, 1))
+  expect orders_by_sheet([a, b, c, d]) == ["abbcd"]
+  expect orders_by_sheet([a, sealed(b), c, sealed(d), sealed(item("b", 5, 7, 1))])
+    == ["bbb", "d", "ac"]
+}
+
+test "a held print doesn't hold back the rest of its order" {
+  items = [with_face_on_edge(item("a", 4, 6, 1)), item("a", 5, 7, 2), item("a", 12, 18, 1)]
+  expect Plan.new(twelve_by_eighteen, items).decisions
+    is [:hold(:no_safe_crop), :print(_), :hold(:too_large)]
+  expect orders_by_sheet(items) == ["aa"]
+}
+
+test "a sealed order with nothing to print uses no sheet" {
+  expect orders_by_sheet([sealed(with_face_on_edge(item("a", 4, 6, 3)))]).is_empty()
+}
+
+test "a gap is only needed between prints" {
+  expect orders_by_sheet([item("a", 11.5, 17.5, 1), item("b", 17.5, 11.5, 1)]).size == 2
+  expect orders_by_sheet([item("a", 11.5, 8.6875, 2)]) == ["aa"]
+  expect orders_by_sheet([item("a", 11.5, 8.68751, 2)]) == ["a", "a"]
+}
+
+test "the largest lengths don't overflow" {
+  paper = Paper { ..twelve_by_eighteen, width: 10_000, height: 10_000, edge_margin: 0, gap: 10_000 }
+  no_faces = Frozen.of(Photo { id: "logo", width: 1, height: 1, faces: [] })
+  items = [item("a", 10_000, 10_000, 5), Item { ..item("b", 0.00001, 10_000, 5), photo: no_faces }]
+  expect Plan.new(Paper { ..paper, safe_inset: 0 }, items).sheets.size == 10
+}
+
+table Family | is_sealed: Bool {
+  ames       | true
+  berg       | true
+  cole       | false
+  diaz       | false
+}
+
+type PrintSide = Length where 0.5 <= it <= 14
+type PaperSide = Length where 3 <= it <= 30
+type SmallMargin = Margin where it <= 1
+type Copies = Int where 1 <= it <= 9
+data Line { family: Family, width: PrintSide, height: PrintSide, copies: Copies, is_bad: Bool }
+type Lines = List<Line> where it.size <= 10
+
+// The proofs allow `Plan.new` to panic if the packer breaks a rule, so this shows that it doesn't.
+test "any job gets a plan, with the right prints and no blank sheet" (
+  lines: Lines,
+  width: PaperSide,
+  height: PaperSide,
+  edge_margin: SmallMargin,
+  gap: SmallMargin,
+) {
+  paper = Paper { unit: :inches, width, height, edge_margin, gap, safe_inset: 0.01 }
+  items = lines.map(line => {
+    good = Item {
+      ..item(line.family.name, line.width, line.height, line.copies),
+      is_sealed: line.family.is_sealed,
+    }
+
+    if line.is_bad { with_face_on_edge(good) } else { good }
+  })
+
+  plan = Plan.new(paper, items)
+  expect plan.sheets.all(page => not page.prints.is_empty())
+  for index, line in lines {
+    count = plan.sheets.sum(page => page.prints.count(print => print.item == index))
+    expect count == if plan.decisions[index] is :print(_) { line.copies } else { 0 }
+    expect count == 0 or not line.is_bad
+  }
+}
