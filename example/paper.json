@@ -1,0 +1,8 @@
+{
+  "unit": "inches",
+  "width": 12,
+  "height": 18,
+  "edge_margin": 0.25,
+  "gap": 0.125,
+  "safe_inset": 0.125
+}

@@ -1,0 +1,75 @@
+// A report as tables for a person to read.
+import unicode
+import ./report { HeldPrint, PlacedPrint, Report, SheetReport, Waste }
+
+pub fn render(report: Report) -> Text {
+  unit = report.unit.name
+  var sections: List<Text> = [
+    "Paper: {size(report.sheet_width, report.sheet_height)} {unit}. Crops are in pixels.\n",
+  ]
+
+  for sheet in report.sheets { sections.push(sheet_section(sheet, unit)) }
+  if not report.held_back.is_empty() { sections.push(held_section(report.held_back)) }
+
+  totals = report.totals
+  sections.push("""
+    Sheets: {totals.sheets} ({totals.sealed_sheets} sealed)
+    Prints: {totals.prints} placed, {totals.held_back} held back
+    Waste: {waste(totals.waste, unit)}
+
+    """)
+  sections.join("\n")
+}
+
+fn sheet_section(sheet: SheetReport, unit: Str) -> Text {
+  owner = if sheet.sealed_for is some(order) { "SEALED for order {order}" } else { "shared" }
+  "Sheet {sheet.number}, {owner}, waste {waste(sheet.waste, unit)}\n" + columns(
+    ["order", "family", "photo", "size", "x", "y", "rotation", "crop"],
+    sheet.prints.map(print => print_row(print)),
+  )
+}
+
+fn print_row(print: PlacedPrint) -> List<Text> {
+  crop = print.crop
+  zoom = if print.zoomed { " (zoomed in)" } else { "" }
+  [
+    print.order,
+    print.family,
+    print.photo,
+    size(print.width, print.height),
+    number(print.x),
+    number(print.y),
+    "{print.rotation}",
+    "{size(crop.width, crop.height)} at {number(crop.x)}, {number(crop.y)}{zoom}",
+  ]
+}
+
+fn held_section(held: [HeldPrint]) -> Text {
+  "HELD BACK\n" + columns(
+    ["order", "family", "photo", "size", "quantity", "reason"],
+    held.map(print => held_row(print)),
+  )
+}
+
+fn held_row(print: HeldPrint) -> List<Text> {
+  [
+    print.order,
+    print.family,
+    print.photo,
+    size(print.width, print.height),
+    "{print.quantity}",
+    print.reason.message,
+  ]
+}
+
+fn columns(take header: List<Text>, take rows: List<List<Text>>) -> Text {
+  rows.insert(0, header)
+  unicode.format_table(rows, [])
+}
+
+fn waste(wasted: Waste, unit: Str) -> Text {
+  "{number(wasted.area)} square {unit} ({wasted.percent}%)"
+}
+
+fn size<D: Decimal>(width: D, height: D) -> Text { "{number(width)} x {number(height)}" }
+fn number<D: Decimal>(value: D) -> Text { value.text().without_trailing_zeros() }
