@@ -1,4 +1,4 @@
-// impose PAPER PHOTOS ORDERS
+// impose [--json] PAPER PHOTOS ORDERS
 //
 // Reads the three files, plans the sheets, and prints the plan.
 import cli
@@ -17,6 +17,7 @@ data Options {
   paper: cli.File,   // JSON with the paper's size and the cutting margins
   photos: cli.File,  // JSON with each photo's size and faces
   orders: cli.File,  // JSON with each order's prints
+  json: Bool,        // print the plan as JSON, for another program
 }
 
 Options is cli.Cli { paper as "PAPER", photos as "PHOTOS", orders as "ORDERS" }
@@ -54,7 +55,8 @@ fn main() -> u8 {
   }
 
   summary = Report.of(planned)
-  io.write_stdout(text_report.render(summary)) catch e {
+  output = if options.json { json.encode(summary) + "\n" } else { text_report.render(summary) }
+  io.write_stdout(output) catch e {
     complain("the plan is incomplete: {e.unquoted()}")
     return output_lost
   }

@@ -21,6 +21,35 @@ test "the example's plan is printed, and its held print gives exit code 1" with 
   })
 }
 
+test "--json prints the plan for another program" with scenarios {
+  with_example(() => {
+    write_file(
+      "orders",
+      """
+        [\{"id": "7", "family": "Berg", "sealed": true, "prints": [
+          \{"photo": "bo", "width": 5, "height": 7, "quantity": 1},
+          \{"photo": "bo", "width": 20, "height": 30, "quantity": 2}]}]
+        """,
+    )
+    parts = [
+      `{"unit":"inches","sheet_width":12.00000,"sheet_height":18.00000,"sheets":[`,
+      `{"number":1,"sealed_for":"7","waste":{"area":181.00,"percent":83.8},"prints":[`,
+      `{"order":"7","family":"Berg","photo":"bo","width":5.00000,"height":7.00000,`,
+      `"x":0.25000,"y":0.25000,"rotation":0,`,
+      `"crop":{"x":0.000,"y":710.000,"width":3200.000,"height":4480.000},"zoomed":true}]}],`,
+      `"held_back":[{"order":"7","family":"Berg","photo":"bo","width":20.00000,"height":30.00000,`,
+      `"quantity":2,"reason":"too_large"}],`,
+      `"totals":{"sheets":1,"sealed_sheets":1,"prints":1,"held_back":2,`,
+      `"waste":{"area":181.00,"percent":83.8}}}`,
+    ]
+    expect run_command("--json paper photos orders") == CommandResult {
+      exit_code: 1,
+      stdout: parts.join("") + "\n",
+      stderr: "impose: 2 prints are held back\n",
+    }
+  })
+}
+
 test "no orders make an empty plan" with scenarios {
   with_example(() => {
     write_file("orders", "[]")

@@ -1,5 +1,6 @@
 // What the technician is told about a plan: every position, rotation and crop, what was held back,
 // and how much paper is wasted.
+import json { Json }
 import ./crop { Window }
 import ./job { Item }
 import ./measure { Measure }
@@ -15,6 +16,8 @@ pub data Report {
   held_back: List<HeldPrint>,
   totals: Totals,
 }
+
+Report is Json
 
 // `sealed_for` is the sealed order whose envelope the sheet goes in, or none for a shared sheet.
 pub data SheetReport { number: Int, sealed_for: Text?, waste: Waste, prints: List<PlacedPrint> }
