@@ -29,19 +29,80 @@ type Cut = across | down
 // A sheet that's partly filled. `wanted` says how many more of each piece it may take.
 type Draft { blocks: List<Block> = [], spaces: List<Space>, wanted: List<Int>, value: F64 = 0.0 }
 
+// How much more searching is allowed. It counts steps and not time, so a job always gets one plan.
+pub data Effort { steps: Int }
+
+pub fn Effort.is_spent(self) -> Bool { @steps <= 0 }
+
+// A step is a look at one piece. These are rough costs in the same unit.
+const steps_to_copy = 40
+const steps_to_place = 10
+
+// How many of the most valuable pieces are tried in each space.
+const search_breadth = 10
+
 // Returns a layout with at most `wanted[i]` of piece i. It's empty only if no wanted piece fits.
-pub fn fill(sheet: Shape, pieces: [Piece], wanted: [Int]) -> List<Block> {
+// Each block is chosen by looking ahead, until the effort is spent, and greedily after that.
+pub fn fill(sheet: Shape, pieces: [Piece], wanted: [Int], edit effort: Effort) -> List<Block> {
   require wanted.size == pieces.size
 
   whole = Space { x: 0, y: 0, width: sheet.width, height: sheet.height }
   var draft = Draft { spaces: [whole], wanted }
-  draft.finish_greedily(pieces)
+  while not effort.is_spent() and draft.spaces.pop() is some(space) {
+    (block, cut) = draft.best_move(space, pieces, edit effort) else continue
+    draft.place(block, space, cut, pieces[block.piece].value)
+  }
+
+  draft.finish_greedily(pieces, edit effort)
   draft.blocks
 }
 
+// Returns the block and the cut that give the most valuable sheet, if the rest is filled greedily.
+fn Draft.best_move(self, space: Space, pieces: [Piece], edit effort: Effort) -> (Block, Cut)? {
+  var best: (Block, Cut)? = none, best_value = 0.0
+  for block in @candidates(space, pieces) {
+    for cut in Cut.all {
+      var trial = copy self
+      trial.place(block, space, cut, pieces[block.piece].value)
+      trial.finish_greedily(pieces, edit effort)
+      effort.steps -= steps_to_copy + pieces.size
+      if best is none or trial.value > best_value {
+        best = (block, cut)
+        best_value = trial.value
+      }
+    }
+  }
+
+  best
+}
+
+// For each piece and each way round: a full grid, one row, one column and a single copy.
+fn Draft.candidates(self, space: Space, pieces: [Piece]) -> List<Block> {
+  var fitting = List<Size>()
+  for index, piece in pieces {
+    if @wanted[index] > 0 and space.holds_either_way(piece.shape) { fitting.push(index) }
+  }
+
+  fitting.sort_by(index => -pieces[index].value)
+  var blocks = List<Block>()
+  for index in fitting.first_items(search_breadth) {
+    for shape in [pieces[index].shape, pieces[index].shape.turned()] {
+      if not space.holds(shape) { continue }
+      grid = space.largest_block(index, shape, @wanted[index])
+      tallest = min(space.height / shape.height, @wanted[index])
+      for (columns, rows) in [(grid.columns, grid.rows), (grid.columns, 1), (1, tallest), (1, 1)] {
+        blocks.push_unique(Block { ..grid, columns, rows })
+      }
+    }
+  }
+
+  blocks
+}
+
 // Gives each space as many as it holds of the most valuable piece that fits.
-fn Draft.finish_greedily(edit self, pieces: [Piece]) {
+fn Draft.finish_greedily(edit self, pieces: [Piece], edit effort: Effort) {
   while @spaces.pop() is some(space) {
+    effort.steps -= steps_to_place + pieces.size
     var best: Size? = none
     for index, piece in pieces {
       if @wanted[index] == 0 or not space.holds_either_way(piece.shape) { continue }

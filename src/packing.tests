@@ -16,6 +16,11 @@ test "pieces are turned to fit, and small ones fill the gaps" {
   expect sheets_for(12, 10, [demand(8, 10, 50), demand(4, 5, 100)]) == 50
 }
 
+test "looking ahead finds a full sheet that the greedy choice misses" {
+  // Greedily, two 5 x 10s share a sheet and leave a strip that nothing fits in.
+  expect sheets_for(12, 10, [demand(7, 5, 20), demand(5, 10, 10)]) == 10
+}
+
 data Rectangle { left: Int, top: Int, right: Int, bottom: Int }
 
 fn rectangles(blocks: [Block]) -> List<Rectangle> {
