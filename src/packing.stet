@@ -6,16 +6,51 @@ pub data Demand { shape: Shape, count: Int } where count > 0
 // One layout, and the number of sheets that use it. A block's `piece` is the index of its demand.
 pub data Run { blocks: List<Block>, sheets: Int }
 
-// About a second of searching.
+// The search ends at whichever limit comes first. The steps take about a second.
 const search_steps = 300_000_000
+const search_rounds = 60
 
 // Places exactly what's demanded. Every shape has to fit on the sheet, one way or the other.
+//
+// Filling each sheet as full as possible uses up the handy small pieces, and leaves the awkward
+// ones to waste the last sheets. So the whole demand is packed many times, and the pieces that
+// ended up on wasteful sheets are worth more the next time (sequential value correction).
 pub fn pack(sheet: Shape, demands: [Demand]) -> List<Run> {
-  pieces = demands.map(demand => Piece { shape: demand.shape, value: F64(demand.shape.area()) })
+  var pieces =
+    demands.map(demand => Piece { shape: demand.shape, value: share(demand.shape, sheet) })
   var no_effort = Effort { steps: 0 }, effort = Effort { steps: search_steps }
-  greedy = pack_once(sheet, demands, pieces, edit no_effort)
-  searched = pack_once(sheet, demands, pieces, edit effort)
-  if sheet_count(searched) < sheet_count(greedy) { searched } else { greedy }
+  var best = pack_once(sheet, demands, pieces, edit no_effort)
+  for _ in 0..search_rounds {
+    if effort.is_spent() or is_unbeatable(best, sheet, demands) { break }
+    runs = pack_once(sheet, demands, pieces, edit effort)
+    correct_values(edit pieces, runs, demands)
+    if sheet_count(runs) < sheet_count(best) { best = runs }
+  }
+
+  best
+}
+
+fn share(shape: Shape, sheet: Shape) -> F64 { F64(shape.area()) / F64(sheet.area()) }
+
+// Whether one sheet fewer would have less area than the pieces.
+fn is_unbeatable(runs: [Run], sheet: Shape, demands: [Demand]) -> Bool {
+  needed = demands.sum(demand => i128(demand.shape.area()) * demand.count)
+  i128(sheet.area()) * (sheet_count(runs) - 1) < needed
+}
+
+// Shares out each sheet among its pieces in proportion to their values, and sets each value to
+// the share of a sheet that a copy of that piece cost on average.
+fn correct_values(edit pieces: List<Piece>, runs: [Run], demands: [Demand]) {
+  var costs = List.filled(pieces.size, 0.0)
+  for run in runs {
+    sheet_value = run.blocks.sum(block => F64(block.count()) * pieces[block.piece].value)
+    for block in run.blocks {
+      costs[block.piece] += F64(block.count() * run.sheets) * pieces[block.piece].value
+        / sheet_value
+    }
+  }
+
+  for index, demand in demands { pieces[index].value = costs[index] / F64(demand.count) }
 }
 
 // Finds a valuable layout, repeats it as often as the demand allows, and goes on with what's left.

@@ -21,6 +21,11 @@ test "looking ahead finds a full sheet that the greedy choice misses" {
   expect sheets_for(12, 10, [demand(7, 5, 20), demand(5, 10, 10)]) == 10
 }
 
+test "small pieces are saved for the sheets that need them" {
+  // The fullest sheet is four 6 x 5s, but each 7 x 10 needs a sheet anyway, and has room for one.
+  expect sheets_for(12, 10, [demand(7, 10, 40), demand(6, 5, 40)]) == 40
+}
+
 data Rectangle { left: Int, top: Int, right: Int, bottom: Int }
 
 fn rectangles(blocks: [Block]) -> List<Rectangle> {
