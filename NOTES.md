@@ -22,3 +22,14 @@
 6. No picture is stretched, and no crop reaches outside its photo.
 
 ## Other rules that a user would notice
+- Holding a print back doesn't hold back the rest of its order, even a sealed one.
+- A crop sits in the middle of the positions that are safe, so it's centered unless a face is in
+  the way.
+- Sealed orders come first, in the order of the file and each on consecutive sheets. The shared
+  sheets follow, and an open order may be spread over many of them.
+- A mistake in the input refuses the whole job: an unknown field, a face outside its photo, a name
+  that's blank or has control characters, a repeated id, or an order for a photo that isn't listed.
+- Ids and families are compared exactly as they're written.
+- An open order may ask for any photo, since its prints are sorted by hand.
+- A line with a quantity of 0 prints nothing, and isn't reported.
+- The same files always give the same plan.
