@@ -70,8 +70,12 @@ pub fn choose(photo: Photo, size: PrintSize, inset: Margin) -> Crop? {
   } by {
     if is_safe(photo, size, inset, left, top, pixels, length) {
       prove across.allows(left, pixels, length) and down.allows(top, pixels, length)
+
+      // No safe crop is wider than ours.
       prove pixels * scale.length <= scale.pixels * length
       zooming_out_keeps_room(across, left, pixels, length, scale)
+
+      // The same holds from top to bottom.
       zooming_out_keeps_room(down, top, pixels, length, scale)
     }
   }
