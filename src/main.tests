@@ -95,6 +95,14 @@ test "a mistake in a file is refused, with its place" with scenarios {
   expect_refusal(file, original.replace(from, to), "{file}: {message}")
 }
 
+test "a photo whose faces were never marked isn't taken to have none" with scenarios {
+  expect_refusal(
+    "photos",
+    `[{"id": "ann", "width": 4, "height": 6}]`,
+    `photos: "[0].faces": is needed`,
+  )
+}
+
 test "a sealed order for another family's photo is refused" with scenarios {
   expect_refusal(
     "orders",
