@@ -49,9 +49,19 @@ pub spec fn has_no_safe_crop(photo: Photo, size: PrintSize, inset: Margin) -> Bo
   }
 }
 
+// No safe crop, at any position, covers more pixels with the same length of paper.
+pub spec fn Crop.is_largest_for(self, photo: Photo, size: PrintSize, inset: Margin) -> Bool {
+  every left: Int, top: Int, pixels: Int, length: Int {
+    if is_safe(photo, size, inset, left, top, pixels, length) {
+      pixels * @scale.length <= @scale.pixels * length
+    }
+  }
+}
+
 // Returns the safe crop that shows the most of the photo, or none if no crop is safe.
 pub fn choose(photo: Photo, size: PrintSize, inset: Margin) -> Crop? {
   claim if result is some(crop) { crop.is_safe_for(photo, size, inset) }
+  claim if result is some(crop) { crop.is_largest_for(photo, size, inset) }
   claim if result is none { has_no_safe_crop(photo, size, inset) }
 
   full = full_scale(photo, size)
@@ -65,7 +75,9 @@ pub fn choose(photo: Photo, size: PrintSize, inset: Margin) -> Crop? {
   scale = tighter(across.widest_scale(), down.widest_scale())
   prove every left: Int, top: Int, pixels: Int, length: Int {
     if is_safe(photo, size, inset, left, top, pixels, length) {
-      across.has_room(scale) and down.has_room(scale)
+      pixels * scale.length <= scale.pixels * length
+        and across.has_room(scale)
+        and down.has_room(scale)
     }
   } by {
     if is_safe(photo, size, inset, left, top, pixels, length) {
@@ -192,8 +204,16 @@ fn Scale.shows_less_than(self, other: Scale) -> Bool {
   @pixels * other.length < other.pixels * @length
 }
 
+// The crop is both narrower and shorter than the photo.
+pub spec fn Crop.trims_both_ways(self, photo: Photo, size: PrintSize) -> Bool {
+  @scale.pixels * size.width.units < photo.width * @scale.length
+    and @scale.pixels * size.height.units < photo.height * @scale.length
+}
+
 // Whether the crop trims more than the print's shape alone would.
 pub fn Crop.is_zoomed(self, photo: Photo, size: PrintSize) -> Bool {
+  claim result == @trims_both_ways(photo, size)
+
   @scale.shows_less_than(full_scale(photo, size))
 }
 

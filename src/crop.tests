@@ -36,6 +36,12 @@ test "a crop zooms in to save a face near the photo's edge" {
   expect crop.is_zoomed(near_edge, eight_by_ten)
 }
 
+test "a crop zooms in for each edge, only as far as the nearest face needs" {
+  (x, y) = each((100, 2500), (2900, 2500), (1500, 100), (1500, 4900))
+  window = window_for([Face { x, y, width: 1000, height: 1000 }]) else panic("there's a safe crop")
+  expect window.width == 3200 and window.height == 4000
+}
+
 test "a face on the photo's edge is safe only if cuts are perfect" {
   on_edge = portrait([Face { x: 0, y: 2500, width: 1000, height: 1000 }])
   expect choose(on_edge, eight_by_ten, 0.00001) is none
