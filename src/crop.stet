@@ -221,7 +221,46 @@ pub fn Crop.is_zoomed(self, photo: Photo, size: PrintSize) -> Bool {
 pub data Window { x: Pixels, y: Pixels, width: Pixels, height: Pixels }
 pub type Pixels = Decimal(3)
 
+// Each number is within half a thousandth of a pixel of the crop's.
+pub spec fn Window.rounds(self, crop: Crop, size: PrintSize) -> Bool {
+  Scale { pixels, length } = crop.scale
+  is_nearest(@x, crop.left, length)
+    and is_nearest(@y, crop.top, length)
+    and is_nearest(@width, pixels * size.width.units, length)
+    and is_nearest(@height, pixels * size.height.units, length)
+}
+
+// A tie goes to the even side.
+spec fn is_nearest(rounded: Pixels, fractions: Int, length: Int) -> Bool {
+  error = 2 * (rounded.units * length - 1000 * fractions)
+  -length < error < length or ((error == length or error == -length) and rounded.units % 2 == 0)
+}
+
+// The window lies in the photo, and has all of every face in it.
+pub spec fn Window.frames(self, photo: Photo) -> Bool {
+  (right, bottom) = (@x.units + @width.units, @y.units + @height.units)
+  0 <= @x.units
+    and right <= photo.width * 1000
+    and 0 <= @y.units
+    and bottom <= photo.height * 1000
+    and every face in photo.faces {
+      @x.units <= face.x * 1000
+        and (face.x + face.width) * 1000 <= right
+        and @y.units <= face.y * 1000
+        and (face.y + face.height) * 1000 <= bottom
+    }
+}
+
 pub fn Crop.window(self, size: PrintSize) -> Window {
+  claim result.rounds(self, size)
+
+  // Rounding never pushes a safe crop off its photo, or into a face.
+  claim every photo: Photo, inset: Margin {
+    if @is_safe_for(photo, size, inset) { result.frames(photo) }
+  } by {
+    rounding_keeps_faces(self, result, photo, size, inset)
+  }
+
   Window {
     x: @scale.to_pixels(@left),
     y: @scale.to_pixels(@top),
@@ -231,5 +270,47 @@ pub fn Crop.window(self, size: PrintSize) -> Window {
 }
 
 fn Scale.to_pixels(self, fractions: Int) -> Pixels {
+  claim is_nearest(result, fractions, @length)
+
   Pixels.from_ratio(fractions, @length, :half_even) else panic("a crop is no larger than its photo")
+}
+
+proof fn rounding_keeps_faces(
+  crop: Crop,
+  window: Window,
+  photo: Photo,
+  size: PrintSize,
+  inset: Margin,
+) {
+  require window.rounds(crop, size)
+  claim if crop.is_safe_for(photo, size, inset) { window.frames(photo) }
+
+  Scale { pixels, length } = crop.scale
+  prove pixels * inset.units >= 0
+  rounding_passes_no_pixel(window.x, window.width, crop.left, pixels * size.width.units, length)
+  rounding_passes_no_pixel(window.y, window.height, crop.top, pixels * size.height.units, length)
+}
+
+// Neither end of a span is rounded past a whole pixel. The far end is a sum of two rounded numbers,
+// and if both are ties that add up to a whole pixel, one goes up and the other down.
+proof fn rounding_passes_no_pixel(
+  from: Pixels,
+  extent: Pixels,
+  start: Int,
+  span: Int,
+  length: Int,
+) {
+  require length > 0, is_nearest(from, start, length), is_nearest(extent, span, length)
+  claim if start >= 0 { from.units >= 0 }
+  claim every pixel: Int {
+    if start <= pixel * length { from.units <= pixel * 1000 }
+  }
+
+  claim every pixel: Int {
+    if start + span <= pixel * length { from.units + extent.units <= pixel * 1000 }
+  }
+
+  claim every pixel: Int {
+    if start + span >= pixel * length { from.units + extent.units >= pixel * 1000 }
+  }
 }

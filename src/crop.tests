@@ -63,6 +63,15 @@ test "the largest photo and print don't overflow" {
   expect choose(huge, size, 10_000) is none
 }
 
+test "two ties in the rounding don't push a window off its photo" {
+  // The exact crop is 1.0625 wide, and starts at 98.9375.
+  size = PrintSize { width: 1, height: 16 }
+  face = Face { x: 99, y: 5, width: 1, height: 1 }
+  strip = Photo { id: "p", width: 100, height: 17, faces: [face] }
+  expect choose(strip, size, 0).map(crop => crop.window(size))
+    == Window { x: 98.938, y: 0, width: 1.062, height: 17 }
+}
+
 type Spot = Int where 0 <= it <= 3000
 type Span = Int where 1 <= it <= 1000
 type Inches = Int where 1 <= it <= 12
@@ -81,7 +90,7 @@ test "the reported window is safe, to a hundredth of a pixel" (
   crop = choose(portrait(faces), size, 0.125) else return
   window = crop.window(size)
   (x, y, width, height) = (window.x.units, window.y.units, window.width.units, window.height.units)
-  expect x >= 0 and y >= 0 and x + width <= 4_000_001 and y + height <= 6_000_001
+  expect x >= 0 and y >= 0 and x + width <= 4_000_000 and y + height <= 6_000_000
   expect (width * down - height * across).abs() <= 12
   border = width / across / 8 - 10
   for face in faces {
