@@ -31,5 +31,6 @@
   that's blank or has control characters, a repeated id, or an order for a photo that isn't listed.
 - Ids and families are compared exactly as they're written.
 - An open order may ask for any photo, since its prints are sorted by hand.
-- A line with a quantity of 0 prints nothing, and isn't reported.
+- A line with a quantity of 0 prints nothing and isn't reported, but a mistake in it still
+  refuses the job.
 - The same files always give the same plan.

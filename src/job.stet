@@ -39,8 +39,62 @@ pub fn Mistake.message(self) -> Text {
   }
 }
 
+// What a line asks for, and who asks.
+spec data Request { order: Name, family: Name, is_sealed: Bool, line: OrderLine }
+
+// The lines that ask for any prints, in the order of the file.
+spec fn requests(orders: [Order]) -> [Request] {
+  orders.flat_map(order => order.requests(order.prints))
+}
+
+spec fn Order.requests(self, lines: [OrderLine]) -> [Request] {
+  lines
+    .filter(line => line.quantity > 0)
+    .map(line => Request { order: @id, family: @family, is_sealed: @sealed, line })
+}
+
+spec fn Item.request(self) -> Request {
+  line = OrderLine {
+    photo: @photo.id,
+    width: @size.width,
+    height: @size.height,
+    quantity: @quantity,
+  }
+
+  Request { order: @order, family: @family, is_sealed: @is_sealed, line }
+}
+
+// No id is repeated, and each line asks for a photo that's listed and that its order may have.
+pub spec fn is_valid(orders: [Order], photos: [Photo]) -> Bool {
+  are_distinct(photos.map(photo => photo.id))
+    and are_distinct(orders.map(order => order.id))
+    and every order in orders {
+      every line in order.prints {
+        any photo in photos { photo.id == line.photo and order.may_have(photo) }
+      }
+    }
+}
+
+spec fn are_distinct(ids: [Name]) -> Bool {
+  every i in 0..ids.size {
+    every j in 0..i { ids[j] != ids[i] }
+  }
+}
+
+spec fn Order.may_have(self, photo: Photo) -> Bool {
+  not @sealed or photo.family is none or photo.family == @family
+}
+
 // Returns an item for each line that asks for a print, or fails with every mistake that it finds.
 pub fn items(orders: [Order], photos: [Photo]) -> List<Item> {
+  claim succeeds == is_valid(orders, photos)
+
+  // No line is lost, added or changed, and each gets the photo that's listed under its name.
+  claim if succeeds { result.map(item => item.request()) == requests(orders) }
+  claim if succeeds {
+    every item in result { photos.has(item.photo.value) }
+  }
+
   // No sealed order goes ahead with a photo that's marked as another family's.
   claim if succeeds {
     every item in result {
@@ -48,37 +102,91 @@ pub fn items(orders: [Order], photos: [Photo]) -> List<Item> {
     }
   }
 
-  var mistakes = List<Mistake>(), photos_by_id = Map<Text, Frozen<Photo>>()
-  for photo in photos {
-    if photos_by_id.has(photo.id) { mistakes.push(:repeated_photo(photo.id)) }
-    photos_by_id[photo.id] = Frozen.of(photo)
-  }
+  var mistakes = List<Mistake>()
+  photos_by_id = index_photos(photos, edit mistakes)
 
   var found = List<Item>(), order_ids = Set<Text>()
-  for order in orders {
+  for at, order in orders {
+    invariant every id: Text {
+      order_ids.has(id) == any earlier in orders[..at] { earlier.id == id }
+    }
+
+    invariant mistakes.is_empty() == is_valid(orders[..at], photos)
+    invariant if mistakes.is_empty() { found.map(item => item.request()) == requests(orders[..at]) }
+    invariant every item in found { photos.has(item.photo.value) }
+
     if order_ids.has(order.id) { mistakes.push(:repeated_order(order.id)) }
     order_ids.add(order.id)
-    for line in order.prints {
-      photo = photos_by_id.get(line.photo) else {
-        mistakes.push(:unknown_photo(order.id, line.photo))
-        continue
-      }
-
-      if order.sealed and photo.family is some(owner) and owner != order.family {
-        mistakes.push(:foreign_photo(order.id, line.photo))
-      } else if line.quantity > 0 {
-        found.push(Item {
-          order: order.id,
-          family: order.family,
-          is_sealed: order.sealed,
-          photo,
-          size: PrintSize { width: line.width, height: line.height },
-          quantity: line.quantity,
-        })
-      }
-    }
+    found.append(order.items(photos_by_id, edit mistakes))
   }
 
   if not mistakes.is_empty() { fail Mistakes { all: mistakes } }
   found
+}
+
+type PhotosById = Map<Text, Frozen<Photo>>
+
+fn index_photos(photos: [Photo], edit mistakes: List<Mistake>) -> PhotosById {
+  claim mistakes.is_empty()
+    == ((old mistakes).is_empty() and are_distinct(photos.map(photo => photo.id)))
+  claim every photo in photos { result.has(photo.id) }
+  claim every id, photo in result { photo.id == id and photos.has(photo.value) }
+
+  var photos_by_id = Map<Text, Frozen<Photo>>()
+  for at, photo in photos {
+    invariant every done in photos[..at] { photos_by_id.has(done.id) }
+    invariant every id, done in photos_by_id { done.id == id and photos[..at].has(done.value) }
+
+    if photos_by_id.has(photo.id) { mistakes.push(:repeated_photo(photo.id)) }
+    photos_by_id[photo.id] = Frozen.of(photo)
+  }
+
+  photos_by_id
+}
+
+fn Order.items(self, photos_by_id: PhotosById, edit mistakes: List<Mistake>) -> List<Item> {
+  proved require every id, photo in photos_by_id { photo.id == id }
+  claim mistakes.is_empty() == ((old mistakes).is_empty() and @finds_photos(@prints, photos_by_id))
+  claim if mistakes.is_empty() { result.map(item => item.request()) == @requests(@prints) }
+  claim every item in result {
+    photos_by_id.get(item.photo.id) == item.photo
+      and @may_have(item.photo)
+      and item.is_sealed == @sealed
+      and item.family == @family
+  }
+
+  var found = List<Item>()
+  for at, line in @prints {
+    invariant mistakes.is_empty()
+      == ((old mistakes).is_empty() and @finds_photos(@prints[..at], photos_by_id))
+    invariant if mistakes.is_empty() {
+      found.map(item => item.request()) == @requests(@prints[..at])
+    }
+
+    photo = photos_by_id.get(line.photo) else {
+      mistakes.push(:unknown_photo(@id, line.photo))
+      continue
+    }
+
+    if @sealed and photo.family is some(owner) and owner != @family {
+      mistakes.push(:foreign_photo(@id, line.photo))
+    } else if line.quantity > 0 {
+      found.push(Item {
+        order: @id,
+        family: @family,
+        is_sealed: @sealed,
+        photo,
+        size: PrintSize { width: line.width, height: line.height },
+        quantity: line.quantity,
+      })
+    }
+  }
+
+  found
+}
+
+spec fn Order.finds_photos(self, lines: [OrderLine], photos_by_id: PhotosById) -> Bool {
+  every line in lines {
+    photos_by_id.get(line.photo) is some(photo) and @may_have(photo)
+  }
 }

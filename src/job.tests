@@ -19,10 +19,23 @@ test "each line becomes an item, with its photo" {
   expect found.all(item => item.size == PrintSize { width: 5, height: 7 })
 }
 
+test "a line that repeats the one before it asks for more prints" {
+  orders = [ames_order("1", true, ["ann", "ann"]), ames_order("2", true, ["ann"])]
+  expect items(orders, school_photos()).map(item => "{item.order} {item.quantity}")
+    == ["1 2", "1 2", "2 2"]
+}
+
+test "ids and families are compared exactly as they're written" {
+  expect items([ames_order("a", true, []), ames_order("A", true, [])], []) succeeds
+  expect items([ames_order("1", true, ["Ann"])], school_photos()) fails Mistakes { .. }
+  expect items([ames_order("1", true, ["ann"])], [photo_of("ann", "ames")]) fails Mistakes { .. }
+}
+
 test "a line for no prints is left out" {
   var order = ames_order("1", false, ["ann"])
   order.prints[0].quantity = 0
   expect items([order], school_photos()).is_empty()
+  expect items([order], []) fails Mistakes { .. }
 }
 
 test "every mistake is reported at once" {
