@@ -5,7 +5,7 @@ import ./crop { Window }
 import ./job { Item }
 import ./measure { Measure }
 import ./paper { Paper, Unit }
-import ./plan { HoldReason, Plan }
+import ./plan { Decision, HoldReason, Plan }
 import ./sheet { Placement, Sheet }
 
 pub data Report {
@@ -53,7 +53,56 @@ pub data Waste { area: Area, percent: Percent }
 pub type Area = Decimal(2)
 pub type Percent = Decimal(1)
 
+// The report gives the plan's sheets and prints one for one, and lists every item that's held.
+pub spec fn Report.describes(self, plan: Plan) -> Bool {
+  @unit == plan.paper.unit
+    and @sheet_width == plan.paper.width
+    and @sheet_height == plan.paper.height
+    and @sheets.size == plan.sheets.size
+    and every index, page in @sheets {
+      page.number == index + 1 and page.describes(plan.sheets[index], plan)
+    }
+    and lists_held(@held_back, plan.items, plan.decisions)
+}
+
+spec fn lists_held(lines: [HeldPrint], items: [Item], decisions: [Decision]) -> Bool {
+  held = range_list(0, items.size).filter(index => decisions.get(index) is some(:hold(_)))
+  lines.size == held.size
+    and every at, index in held { lines[at].describes(items[index], decisions[index]) }
+}
+
+// A sheet is labeled for an envelope just when it has a sealed order's print.
+spec fn SheetReport.describes(self, page: Sheet, plan: Plan) -> Bool {
+  @prints.size == page.prints.size
+    and every at, print in page.prints { @prints[at].describes(print, plan) }
+    and every print in page.prints {
+      if plan.items.get(print.item) is some(item) and item.is_sealed { @sealed_for == item.order }
+    }
+    and (@sealed_for is none
+      or any print in page.prints { plan.items.get(print.item) is some(item) and item.is_sealed })
+}
+
+spec fn PlacedPrint.describes(self, print: Placement, plan: Plan) -> Bool {
+  plan.items.get(print.item) is some(item)
+    and plan.decisions[print.item] is :print(chosen)
+    and (@order, @family, @photo) == (item.order, item.family, item.photo.id)
+    and (@width, @height) == (item.size.width, item.size.height)
+    and (@x, @y) == (print.x, print.y)
+    and @rotation == (if print.is_turned { 90 } else { 0 })
+    and @crop.rounds(chosen, item.size)
+    and @zoomed == chosen.trims_both_ways(item.photo, item.size)
+}
+
+spec fn HeldPrint.describes(self, item: Item, decision: Decision) -> Bool {
+  (@order, @family, @photo) == (item.order, item.family, item.photo.id)
+    and (@width, @height) == (item.size.width, item.size.height)
+    and @quantity == item.quantity
+    and decision == :hold(@reason)
+}
+
 pub fn Report.of(plan: Plan) -> Report {
+  claim result.describes(plan)
+
   sheets = List.filled_by(plan.sheets.size, index => describe_sheet(plan, index))
   held_back = held_prints(plan)
   Report {
@@ -73,6 +122,8 @@ pub fn Report.of(plan: Plan) -> Report {
 }
 
 fn describe_sheet(plan: Plan, index: Size) -> SheetReport {
+  claim result.number == index + 1 and result.describes(plan.sheets[index], plan)
+
   prints = plan.sheets[index].prints
   sealed = prints.first_where(print => plan.items[print.item].is_sealed)
   SheetReport {
@@ -84,6 +135,8 @@ fn describe_sheet(plan: Plan, index: Size) -> SheetReport {
 }
 
 fn describe_print(plan: Plan, print: Placement) -> PlacedPrint {
+  claim result.describes(print, plan)
+
   item = plan.items[print.item]
   :print(chosen) = plan.decisions[print.item] else panic("a held print is on no sheet")
   PlacedPrint {
@@ -101,8 +154,12 @@ fn describe_print(plan: Plan, print: Placement) -> PlacedPrint {
 }
 
 fn held_prints(plan: Plan) -> List<HeldPrint> {
+  claim lists_held(result, plan.items, plan.decisions)
+
   var held = List<HeldPrint>()
   for index, item in plan.items {
+    invariant lists_held(held, plan.items[..index], plan.decisions)
+
     :hold(reason) = plan.decisions[index] else continue
     held.push(HeldPrint {
       order: item.order,

@@ -1,3 +1,5 @@
+import ./measure { PrintSize }
+import ./photo { Photo }
 import ./samples { item, sealed, twelve_by_eighteen }
 
 fn report_for(items: [Item]) -> Report { Report.of(Plan.new(twelve_by_eighteen, items)) }
@@ -17,6 +19,16 @@ test "a print is reported with its place, rotation and crop" {
       zoomed: false,
     },
   ]
+}
+
+test "a print is reported under the family that ordered it, whoever is in the picture" {
+  friend = Frozen.of(Photo { id: "bo", family: "Berg", width: 400, height: 600, faces: [] })
+  placed = Item { ..item("1", 4, 6, 1), family: "Ames", photo: friend }
+  report = report_for([placed, Item { ..placed, size: PrintSize { width: 20, height: 30 } }])
+  expect report.sheets[0].prints.map(print => [print.order, print.family, print.photo].join(" "))
+    == ["1 Ames bo"]
+  expect report.held_back.map(line => [line.order, line.family, line.photo].join(" "))
+    == ["1 Ames bo"]
 }
 
 test "waste is all the paper that isn't a print" {
