@@ -100,8 +100,38 @@ spec fn HeldPrint.describes(self, item: Item, decision: Decision) -> Bool {
     and decision == :hold(@reason)
 }
 
+// The totals and the waste follow from the prints that the report itself lists.
+pub spec fn Report.adds_up(self) -> Bool {
+  sheet_area = @sheet_width.units * @sheet_height.units
+  @totals.sheets == @sheets.size
+    and @totals.sealed_sheets == @sheets.count(page => page.sealed_for is not none)
+    and @totals.prints == @sheets.sum(page => page.prints.size)
+    and @totals.held_back == @held_back.sum(line => line.quantity)
+    and @totals.waste.is_rest_of(
+      sheet_area * @sheets.size,
+      @sheets.sum(page => page.printed_area()),
+    )
+    and every page in @sheets { page.waste.is_rest_of(sheet_area, page.printed_area()) }
+}
+
+spec fn SheetReport.printed_area(self) -> Int {
+  @prints.sum(print => print.width.units * print.height.units)
+}
+
+// `whole` and `used` count ten-billionths of a square unit.
+spec fn Waste.is_rest_of(self, whole: Int, used: Int) -> Bool {
+  if whole == 0 { return @area == 0 and @percent == 0 }
+  is_nearest(@area.units, 100 * (whole - used), 10_000_000_000)
+    and is_nearest(@percent.units, 1000 * (whole - used), whole)
+}
+
+spec fn is_nearest(rounded: Int, numerator: Int, denominator: Int) -> Bool {
+  -denominator <= 2 * (rounded * denominator - numerator) <= denominator
+}
+
 pub fn Report.of(plan: Plan) -> Report {
   claim result.describes(plan)
+  claim result.adds_up()
 
   sheets = List.filled_by(plan.sheets.size, index => describe_sheet(plan, index))
   held_back = held_prints(plan)
@@ -123,6 +153,11 @@ pub fn Report.of(plan: Plan) -> Report {
 
 fn describe_sheet(plan: Plan, index: Size) -> SheetReport {
   claim result.number == index + 1 and result.describes(plan.sheets[index], plan)
+  claim result.printed_area() == covered_area(plan.sheets[index].prints, plan.items)
+  claim result.waste.is_rest_of(
+    plan.paper.width.units * plan.paper.height.units,
+    result.printed_area(),
+  )
 
   prints = plan.sheets[index].prints
   sealed = prints.first_where(print => plan.items[print.item].is_sealed)
@@ -176,12 +211,22 @@ fn held_prints(plan: Plan) -> List<HeldPrint> {
 }
 
 fn waste_of(sheets: [Sheet], paper: Paper, items: [Item]) -> Waste {
+  claim result.is_rest_of(
+    paper.width.units * paper.height.units * sheets.size,
+    sheets.sum(page => covered_area(page.prints, items)),
+  )
+
   if sheets.is_empty() { return Waste { area: 0, percent: 0 } }
 
   whole = i128(paper.width.units) * paper.height.units * sheets.size
   var wasted = whole
-  for page in sheets {
-    for print in page.prints {
+  for at, page in sheets {
+    invariant wasted == whole - sheets[..at].sum(done => covered_area(done.prints, items))
+
+    spec before = wasted
+    for index, print in page.prints {
+      invariant wasted == before - covered_area(page.prints[..index], items)
+
       size = items[print.item].size
       wasted -= size.width.units * size.height.units
     }
@@ -196,4 +241,12 @@ fn waste_of(sheets: [Sheet], paper: Paper, items: [Item]) -> Waste {
 
 fn nearest(numerator: i128, denominator: i128) -> Int {
   Int(numerator.div_round(denominator, :half_up) else panic("paper has an area"))
+}
+
+spec fn covered_area(prints: [Placement], items: [Item]) -> Int {
+  prints.sum(print => if items.get(print.item) is some(item) {
+    item.size.width.units * item.size.height.units
+  } else {
+    0
+  })
 }
