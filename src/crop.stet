@@ -275,7 +275,7 @@ fn Scale.to_pixels(self, fractions: Int) -> Pixels {
   Pixels.from_ratio(fractions, @length, :half_even) else panic("a crop is no larger than its photo")
 }
 
-proof fn rounding_keeps_faces(
+pub proof fn rounding_keeps_faces(
   crop: Crop,
   window: Window,
   photo: Photo,

@@ -64,6 +64,13 @@ spec fn Item.request(self) -> Request {
   Request { order: @order, family: @family, is_sealed: @is_sealed, line }
 }
 
+pub spec fn Item.comes_from(self, orders: [Order], photos: [Photo]) -> Bool {
+  photos.has(@photo.value) and any order in orders {
+    (@order, @family, @is_sealed) == (order.id, order.family, order.sealed)
+      and order.may_have(@photo)
+  }
+}
+
 // No id is repeated, and each line asks for a photo that's listed and that its order may have.
 pub spec fn is_valid(orders: [Order], photos: [Photo]) -> Bool {
   are_distinct(photos.map(photo => photo.id))
@@ -92,7 +99,7 @@ pub fn items(orders: [Order], photos: [Photo]) -> List<Item> {
   // No line is lost, added or changed, and each gets the photo that's listed under its name.
   claim if succeeds { result.map(item => item.request()) == requests(orders) }
   claim if succeeds {
-    every item in result { photos.has(item.photo.value) }
+    every item in result { item.comes_from(orders, photos) }
   }
 
   // No sealed order goes ahead with a photo that's marked as another family's.
@@ -113,7 +120,7 @@ pub fn items(orders: [Order], photos: [Photo]) -> List<Item> {
 
     invariant mistakes.is_empty() == is_valid(orders[..at], photos)
     invariant if mistakes.is_empty() { found.map(item => item.request()) == requests(orders[..at]) }
-    invariant every item in found { photos.has(item.photo.value) }
+    invariant every item in found { item.comes_from(orders, photos) }
 
     if order_ids.has(order.id) { mistakes.push(:repeated_order(order.id)) }
     order_ids.add(order.id)
@@ -151,8 +158,7 @@ fn Order.items(self, photos_by_id: PhotosById, edit mistakes: List<Mistake>) -> 
   claim every item in result {
     photos_by_id.get(item.photo.id) == item.photo
       and @may_have(item.photo)
-      and item.is_sealed == @sealed
-      and item.family == @family
+      and (item.order, item.family, item.is_sealed) == (@id, @family, @sealed)
   }
 
   var found = List<Item>()

@@ -8,7 +8,7 @@ import system
 import ./job { Order }
 import ./paper { Paper }
 import ./photo { Photo }
-import ./plan { Plan }
+import ./planner
 import ./report { Report }
 import ./text_report
 
@@ -34,27 +34,24 @@ fn load<T: Json + Owned>(file: cli.File) -> T {
   json.decode_strict<T>(contents) catch e { fail BadInput { messages: ["{file.text()}: {e}"] } }
 }
 
-fn make_plan(options: Options) -> Plan {
+fn make_report(options: Options) -> Report {
   paper = load<Paper>(options.paper)
   photos = load<List<Photo>>(options.photos)
   orders = load<List<Order>>(options.orders)
-  items = job.items(orders, photos) catch mistakes {
+  planner.run(paper, photos, orders) catch mistakes {
     fail BadInput { messages: mistakes.all.map(mistake => mistake.message()) }
   }
-
-  Plan.new(paper, items)
 }
 
 fn complain(message: Str) { Log.line("impose: {system.unquoted_line(message)}") }
 
 fn main() -> u8 {
   options = cli.read<Options>("impose") catch e { return cli.report(e) }
-  planned = make_plan(options) catch problem {
+  summary = make_report(options) catch problem {
     for message in problem.messages { complain(message) }
     return bad_input
   }
 
-  summary = Report.of(planned)
   output = if options.json { json.encode(summary) + "\n" } else { text_report.render(summary) }
   io.write_stdout(output) catch e {
     complain("the plan is incomplete: {e.unquoted()}")

@@ -26,6 +26,13 @@ pub fn Paper.can_hold(self, size: PrintSize) -> Bool {
     or (size.height <= @usable_width() and size.width <= @usable_height())
 }
 
+pub spec fn Paper.is_too_small_for(self, size: PrintSize) -> Bool {
+  across = @width.units - 2 * @edge_margin.units
+  down = @height.units - 2 * @edge_margin.units
+  (width, height) = (size.width.units, size.height.units)
+  (width > across or height > down) and (height > across or width > down)
+}
+
 test "a print fits if it can lie either way between the margins" {
   paper = Paper {
     unit: :inches,

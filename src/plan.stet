@@ -33,14 +33,11 @@ pub type Plan {
   }
 
 spec fn Decision.is_right_for(self, item: Item, paper: Paper) -> Bool {
-  across = paper.width.units - 2 * paper.edge_margin.units
-  down = paper.height.units - 2 * paper.edge_margin.units
-  (width, height) = (item.size.width.units, item.size.height.units)
   match self {
     :print(chosen) => chosen.is_safe_for(item.photo, item.size, paper.safe_inset)
       and chosen.is_largest_for(item.photo, item.size, paper.safe_inset)
     :hold(:no_safe_crop) => crop.has_no_safe_crop(item.photo, item.size, paper.safe_inset)
-    :hold(:too_large) => (width > across or height > down) and (height > across or width > down)
+    :hold(:too_large) => paper.is_too_small_for(item.size)
   }
 }
 

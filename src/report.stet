@@ -3,7 +3,7 @@
 import json { Json }
 import ./crop { Window }
 import ./job { Item }
-import ./measure { Measure }
+import ./measure { Length, Measure }
 import ./paper { Paper, Unit }
 import ./plan { Decision, HoldReason, Plan }
 import ./sheet { Placement, Sheet }
@@ -27,8 +27,8 @@ pub data PlacedPrint {
   order: Text,
   family: Text,
   photo: Text,
-  width: Measure,
-  height: Measure,
+  width: Length,
+  height: Length,
   x: Measure,
   y: Measure,
   rotation: Int,  // degrees clockwise
@@ -40,8 +40,8 @@ pub data HeldPrint {
   order: Text,
   family: Text,
   photo: Text,
-  width: Measure,
-  height: Measure,
+  width: Length,
+  height: Length,
   quantity: Int,
   reason: HoldReason,
 }
@@ -72,7 +72,7 @@ spec fn lists_held(lines: [HeldPrint], items: [Item], decisions: [Decision]) -> 
 }
 
 // A sheet is labeled for an envelope just when it has a sealed order's print.
-spec fn SheetReport.describes(self, page: Sheet, plan: Plan) -> Bool {
+pub spec fn SheetReport.describes(self, page: Sheet, plan: Plan) -> Bool {
   @prints.size == page.prints.size
     and every at, print in page.prints { @prints[at].describes(print, plan) }
     and every print in page.prints {
@@ -82,7 +82,7 @@ spec fn SheetReport.describes(self, page: Sheet, plan: Plan) -> Bool {
       or any print in page.prints { plan.items.get(print.item) is some(item) and item.is_sealed })
 }
 
-spec fn PlacedPrint.describes(self, print: Placement, plan: Plan) -> Bool {
+pub spec fn PlacedPrint.describes(self, print: Placement, plan: Plan) -> Bool {
   plan.items.get(print.item) is some(item)
     and plan.decisions[print.item] is :print(chosen)
     and (@order, @family, @photo) == (item.order, item.family, item.photo.id)

@@ -1,0 +1,77 @@
+// The rules in NOTES.md, as a technician could check them: they name only what's in the three files
+// and what's in the report. `planner.run` is proved to keep them. Ids are unique in any job that it
+// accepts, so `any photo` or `any order` with a given id is the only one.
+import ./crop { Crop }
+import ./job { Order }
+import ./measure { PrintSize }
+import ./paper { Paper }
+import ./photo { Photo }
+import ./report { HeldPrint, PlacedPrint, Report, SheetReport }
+
+// Rules 1 and 6. The crop is the largest safe one, and rounding it costs no part of a face.
+pub spec fn is_cropped_safely(print: PlacedPrint, paper: Paper, photos: [Photo]) -> Bool {
+  size = PrintSize { width: print.width, height: print.height }
+  any photo in photos {
+    photo.id == print.photo and print.crop.frames(photo) and any exact: Crop {
+      print.crop.rounds(exact, size)
+        and exact.is_safe_for(photo, size, paper.safe_inset)
+        and exact.is_largest_for(photo, size, paper.safe_inset)
+        and print.zoomed == exact.trims_both_ways(photo, size)
+    }
+  }
+}
+
+// Rule 2. The reason that's given for holding a print back is true.
+pub spec fn is_rightly_held(line: HeldPrint, paper: Paper, photos: [Photo]) -> Bool {
+  size = PrintSize { width: line.width, height: line.height }
+  match line.reason {
+    :too_large => paper.is_too_small_for(size)
+    :no_safe_crop => any photo in photos {
+      photo.id == line.photo and crop.has_no_safe_crop(photo, size, paper.safe_inset)
+    }
+  }
+}
+
+// Rule 3. A sealed order's print is on a sheet that's labeled for that order, and isn't marked as
+// another family's picture. An open order's is on a sheet with no label. So the two never mix.
+pub spec fn keeps_seal(page: SheetReport, orders: [Order], photos: [Photo]) -> Bool {
+  every print in page.prints {
+    any order in orders {
+      order.id == print.order
+        and order.family == print.family
+        and if order.sealed {
+          page.sealed_for == order.id and every photo in photos {
+            if photo.id == print.photo and photo.family is some(owner) { owner == order.family }
+          }
+        } else {
+          page.sealed_for is none
+        }
+    }
+  }
+}
+
+// Rule 5. Each print keeps the margin from the sheet's edges, and the gap from every other print.
+pub spec fn keeps_distances(page: SheetReport, paper: Paper) -> Bool {
+  (margin, gap) = (paper.edge_margin.units, paper.gap.units)
+  every i, a in page.prints {
+    margin <= a.x.units
+      and right(a) <= paper.width.units - margin
+      and margin <= a.y.units
+      and bottom(a) <= paper.height.units - margin
+      and every j, b in page.prints {
+        i == j
+          or right(a) + gap <= b.x.units
+          or right(b) + gap <= a.x.units
+          or bottom(a) + gap <= b.y.units
+          or bottom(b) + gap <= a.y.units
+      }
+  }
+}
+
+spec fn right(print: PlacedPrint) -> Int {
+  print.x.units + if print.rotation == 90 { print.height.units } else { print.width.units }
+}
+
+spec fn bottom(print: PlacedPrint) -> Int {
+  print.y.units + if print.rotation == 90 { print.width.units } else { print.height.units }
+}
