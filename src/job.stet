@@ -71,6 +71,40 @@ pub spec fn Item.comes_from(self, orders: [Order], photos: [Photo]) -> Bool {
   }
 }
 
+// One photo at one size, for one order. Several lines may ask for the same one.
+pub data Product { order: Text, family: Text, photo: Text, width: Length, height: Length }
+
+pub spec fn Product.matches(
+  self,
+  order: Text,
+  family: Text,
+  photo: Text,
+  width: Length,
+  height: Length,
+) -> Bool {
+  (@order, @family, @photo, @width, @height) == (order, family, photo, width, height)
+}
+
+pub spec fn times_ordered(product: Product, orders: [Order]) -> Int {
+  orders.sum(
+    order => order.prints.sum(
+      line => if product.matches(order.id, order.family, line.photo, line.width, line.height) {
+        line.quantity
+      } else {
+        0
+      }
+    )
+  )
+}
+
+pub spec fn Item.is_for(self, product: Product) -> Bool {
+  product.matches(@order, @family, @photo.id, @size.width, @size.height)
+}
+
+pub spec fn times_wanted(product: Product, found: [Item]) -> Int {
+  found.sum(item => if item.is_for(product) { item.quantity } else { 0 })
+}
+
 // No id is repeated, and each line asks for a photo that's listed and that its order may have.
 pub spec fn is_valid(orders: [Order], photos: [Photo]) -> Bool {
   are_distinct(photos.map(photo => photo.id))
@@ -100,6 +134,14 @@ pub fn items(orders: [Order], photos: [Photo]) -> List<Item> {
   claim if succeeds { result.map(item => item.request()) == requests(orders) }
   claim if succeeds {
     every item in result { item.comes_from(orders, photos) }
+  }
+
+  claim every product: Product {
+    if succeeds {
+      times_wanted(product, result) == times_ordered(product, orders)
+    }
+  } by {
+    if succeeds { quantities_are_kept(product, result, orders) }
   }
 
   // No sealed order goes ahead with a photo that's marked as another family's.
@@ -195,4 +237,46 @@ spec fn Order.finds_photos(self, lines: [OrderLine], photos_by_id: PhotosById) -
   every line in lines {
     photos_by_id.get(line.photo) is some(photo) and @may_have(photo)
   }
+}
+
+proof fn quantities_are_kept(product: Product, found: [Item], orders: [Order]) {
+  require found.map(item => item.request()) == requests(orders)
+  claim times_wanted(product, found) == times_ordered(product, orders)
+
+  prove times_wanted(product, found) == times_requested(product, found.map(item => item.request()))
+
+  requests_add_up(product, orders)
+}
+
+spec fn times_requested(product: Product, all: [Request]) -> Int {
+  all.sum(
+    request => if product.matches(
+      request.order, request.family, request.line.photo, request.line.width, request.line.height,
+    ) {
+      request.line.quantity
+    } else {
+      0
+    }
+  )
+}
+
+proof fn requests_add_up(product: Product, orders: [Order]) {
+  claim times_requested(product, requests(orders)) == times_ordered(product, orders)
+
+  if orders.last() is some(last) {
+    requests_add_up(product, orders[..orders.size - 1])
+    prove requests(orders) == requests(orders[..orders.size - 1]) + last.requests(last.prints)
+    lines_add_up(product, last, last.prints)
+  }
+}
+
+proof fn lines_add_up(product: Product, order: Order, lines: [OrderLine]) {
+  claim times_requested(product, order.requests(lines))
+    == lines.sum(
+      line => if product.matches(order.id, order.family, line.photo, line.width, line.height) {
+        line.quantity
+      } else {
+        0
+      }
+    )
 }

@@ -1,12 +1,12 @@
 // The whole job, from what the three files say to the report.
 import ./crop
-import ./job { Order }
+import ./job { Order, Product }
 import ./paper { Paper }
 import ./photo { Photo }
 import ./plan { Plan }
 import ./report { PlacedPrint, Report, SheetReport }
 import ./rules
-import ./sheet { Placement }
+import ./sheet { Placement, Sheet }
 
 pub fn run(paper: Paper, photos: [Photo], orders: [Order]) -> Report fails job.Mistakes {
   claim succeeds == job.is_valid(orders, photos)
@@ -34,6 +34,10 @@ pub fn run(paper: Paper, photos: [Photo], orders: [Order]) -> Report fails job.M
     every page in result.sheets { rules.keeps_distances(page, paper) }
   }
 
+  claim if succeeds {
+    every product: Product { rules.is_accounted_for(product, result, orders) }
+  }
+
   plan = Plan.new(paper, job.items(orders, photos))
   summary = Report.of(plan)
   prove every index, page in summary.sheets {
@@ -42,6 +46,11 @@ pub fn run(paper: Paper, photos: [Photo], orders: [Order]) -> Report fails job.M
       and every print in page.prints { rules.is_cropped_safely(print, paper, photos) }
   } by {
     sheet_keeps_rules(page, index, plan, orders, photos)
+  }
+
+  prove every product: Product { rules.is_accounted_for(product, summary, orders) } by {
+    placed_are_counted(product, summary.sheets, plan.sheets, plan)
+    held_are_counted(product, summary, plan)
   }
 
   summary
@@ -76,4 +85,89 @@ proof fn print_is_cropped_safely(
   if plan.decisions[place.item] is :print(chosen) {
     crop.rounding_keeps_faces(chosen, print.crop, item.photo, item.size, plan.paper.safe_inset)
   }
+}
+
+// Counting sheet by sheet gives the same as counting item by item, which is how a Plan's claim
+// does.
+proof fn placed_are_counted(product: Product, pages: [SheetReport], sheets: [Sheet], plan: Plan) {
+  require pages.size == sheets.size, every at, page in pages { page.describes(sheets[at], plan) }
+  claim rules.times_placed(product, pages)
+    == range_list(0, plan.items.size).sum(index => if plan.items[index].is_for(product) {
+      sheet.times_printed(sheets, index)
+    } else {
+      0
+    })
+
+  if pages.size > 0 {
+    last = pages.size - 1
+    placed_are_counted(product, pages[..last], sheets[..last], plan)
+    sheet_is_counted(product, pages[last].prints, sheets[last].prints, plan)
+    prove every index in 0..plan.items.size {
+      sheet.times_printed(sheets, index)
+        == sheet.times_printed(sheets[..last], index)
+          + sheets[last].prints.count(place => place.item == index)
+    }
+  }
+}
+
+proof fn sheet_is_counted(
+  product: Product,
+  prints: [PlacedPrint],
+  places: [Placement],
+  plan: Plan,
+) {
+  require prints.size == places.size,
+    every at, place in places { prints[at].describes(place, plan) }
+  claim prints.count(
+    print => product.matches(print.order, print.family, print.photo, print.width, print.height)
+  )
+    == range_list(0, plan.items.size).sum(index => if plan.items[index].is_for(product) {
+      places.count(place => place.item == index)
+    } else {
+      0
+    })
+
+  if prints.size > 0 {
+    last = prints.size - 1
+    sheet_is_counted(product, prints[..last], places[..last], plan)
+    prove every index in 0..plan.items.size {
+      places.count(place => place.item == index)
+        == places[..last].count(place => place.item == index)
+          + if places[last].item == index { 1 } else { 0 }
+    }
+
+    sum_differs_at(
+      range_list(0, plan.items.size),
+      places[last].item,
+      index => if plan.items[index].is_for(product) {
+        places.count(place => place.item == index)
+      } else {
+        0
+      },
+      index => if plan.items[index].is_for(product) {
+        places[..last].count(place => place.item == index)
+      } else {
+        0
+      },
+    )
+  }
+}
+
+proof fn held_are_counted(product: Product, summary: Report, plan: Plan) {
+  require summary.describes(plan)
+  claim rules.times_held(product, summary.held_back)
+    == range_list(0, plan.items.size)
+      .sum(index => if plan.items[index].is_for(product) and plan.decisions[index] is :hold(_) {
+        plan.items[index].quantity
+      } else {
+        0
+      })
+
+  held = range_list(0, plan.items.size).filter(index => plan.decisions.get(index) is some(:hold(_)))
+  prove rules.times_held(product, summary.held_back)
+    == held.sum(index => if plan.items[index].is_for(product) {
+      plan.items[index].quantity
+    } else {
+      0
+    })
 }

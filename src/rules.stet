@@ -2,7 +2,7 @@
 // and what's in the report. `planner.run` is proved to keep them. Ids are unique in any job that it
 // accepts, so `any photo` or `any order` with a given id is the only one.
 import ./crop { Crop }
-import ./job { Order }
+import ./job { Order, Product }
 import ./measure { PrintSize }
 import ./paper { Paper }
 import ./photo { Photo }
@@ -48,6 +48,31 @@ pub spec fn keeps_seal(page: SheetReport, orders: [Order], photos: [Photo]) -> B
         }
     }
   }
+}
+
+// Rule 4, and that the technician is told of every held print. Each product appears on the sheets
+// or in the held list just as often as it was ordered, which may be not at all.
+pub spec fn is_accounted_for(product: Product, summary: Report, orders: [Order]) -> Bool {
+  times_placed(product, summary.sheets) + times_held(product, summary.held_back)
+    == job.times_ordered(product, orders)
+}
+
+pub spec fn times_placed(product: Product, sheets: [SheetReport]) -> Int {
+  sheets.sum(
+    page => page.prints.count(
+      print => product.matches(print.order, print.family, print.photo, print.width, print.height)
+    )
+  )
+}
+
+pub spec fn times_held(product: Product, lines: [HeldPrint]) -> Int {
+  lines.sum(
+    line => if product.matches(line.order, line.family, line.photo, line.width, line.height) {
+      line.quantity
+    } else {
+      0
+    }
+  )
 }
 
 // Rule 5. Each print keeps the margin from the sheet's edges, and the gap from every other print.
