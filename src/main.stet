@@ -30,11 +30,31 @@ data BadInput { messages: List<Text> }
 
 // The reading is strict, so that a misspelled field isn't taken for a missing one.
 fn load<T: Json + Owned>(file: cli.File) -> T {
+  claim if succeeds {
+    any io.read(path, _) returned contents {
+      path == file.path() and json.decode_strict<T>(contents) == result
+    }
+  }
+
   contents = io.read(file.path()) catch e { fail BadInput { messages: [e.unquoted()] } }
   json.decode_strict<T>(contents) catch e { fail BadInput { messages: ["{file.text()}: {e}"] } }
 }
 
 fn make_report(options: Options) -> Report {
+  // The planner is given all that the three files say, and its report is passed on unchanged.
+  claim if succeeds {
+    any planner.run(paper, photos, orders) returned summary {
+      summary == result
+        and any load<Paper>(file) returned loaded { file == options.paper and loaded == paper }
+        and any load<List<Photo>>(file) returned loaded {
+          file == options.photos and loaded == photos
+        }
+        and any load<List<Order>>(file) returned loaded {
+          file == options.orders and loaded == orders
+        }
+    }
+  }
+
   paper = load<Paper>(options.paper)
   photos = load<List<Photo>>(options.photos)
   orders = load<List<Order>>(options.orders)
@@ -46,6 +66,33 @@ fn make_report(options: Options) -> Report {
 fn complain(message: Str) { Log.line("impose: {system.unquoted_line(message)}") }
 
 fn main() -> u8 {
+  // No plan is written but the planner's, for the files that were named.
+  claim io.write_stdout.calls.size <= 1
+  claim before io.write_stdout(output) {
+    any cli.read<Options>(_, _, _, _, _) returned options {
+      any make_report(given) returned summary {
+        given == options
+          and if options.json {
+            output == json.encode(summary) + "\n"
+          } else {
+            output == text_report.render(summary)
+          }
+      }
+    }
+  }
+
+  // Once the command line is read, 0 means that the whole plan was written and nothing is held.
+  claim cli.read<Options> called
+  claim after cli.read<Options>(_, _, _, _, _) returned _ { make_report called }
+  claim if make_report failed _ { result == 2 }
+  claim every make_report(_) returned summary {
+    if io.write_stdout returned _ {
+      result == if summary.held_back.is_empty() { 0 } else { 1 }
+    } else {
+      result == 3
+    }
+  }
+
   options = cli.read<Options>("impose") catch e { return cli.report(e) }
   summary = make_report(options) catch problem {
     for message in problem.messages { complain(message) }
