@@ -1,13 +1,13 @@
 #!/usr/bin/env python3
-"""Plans a large picture day with the built program, and checks the JSON that it prints against the
-spec's rules, with none of the program's own code."""
+"""Plans a large picture day and an untidy one with the built program, and checks the JSON that it
+prints against the spec's rules, with none of the program's own code."""
 import json
 import os
 import random
 import subprocess
 from collections import Counter
 from fractions import Fraction
-from itertools import combinations
+from itertools import combinations, product
 
 SIZES = [(2, 3), (2.5, 3.5), (3.5, 5), (4, 6), (5, 7), (8, 10), (10, 8), (10, 13), (16, 20)]
 WIDTH, HEIGHT, MARGIN, GAP, INSET = 12, 18, Fraction(1, 4), Fraction(1, 8), Fraction(1, 8)
@@ -30,6 +30,36 @@ def make_job(rng):
     return photos, orders
 
 
+def make_untidy_job(rng):
+    """Lines repeat, families order several times, and they order class pictures and friends'."""
+    families = ["Ames", "ames", "de la Cruz", "Núñez", "李"]
+    photos, orders = {}, {}
+    for number in range(40):
+        width, height = rng.choice([(4000, 6000), (6000, 4000), (2999, 3001)])
+        faces = [
+            dict(x=near_an_edge(rng, width - 700), y=near_an_edge(rng, height - 900), width=700,
+                 height=900)
+            for _ in range(rng.choice([0, 1, 1, 1, 2]))
+        ]
+        owner = dict(family=rng.choice(families)) if number % 4 else {}
+        name = f"p{number}"
+        photos[name] = dict(id=name, width=width, height=height, faces=faces, **owner)
+    for number in map(str, rng.sample(range(1000), 200)):
+        family, sealed = rng.choice(families), rng.random() < 0.4
+        allowed = [n for n in photos if not sealed or photos[n].get("family", family) == family]
+        prints = []
+        for width, height in rng.choices(SIZES + [(17.5, 11.5), (17.75, 4)], k=rng.randint(0, 4)):
+            line = dict(photo=rng.choice(allowed), width=width, height=height,
+                        quantity=rng.randint(0, 4))
+            prints += [line] * rng.choice([1, 1, 2])
+        orders[number] = dict(id=number, family=family, sealed=sealed, prints=prints)
+    return photos, orders
+
+
+def near_an_edge(rng, room):
+    return rng.choice([rng.randint(0, 150), rng.randint(0, room), room - rng.randint(0, 150)])
+
+
 def run(photos, orders):
     paper = dict(unit="inches", width=WIDTH, height=HEIGHT, edge_margin=float(MARGIN),
                  gap=float(GAP), safe_inset=float(INSET))
@@ -42,12 +72,40 @@ def run(photos, orders):
     return done.stdout
 
 
+def largest_safe_scale(line, photo):
+    """Pixels to the inch, or None if no crop is safe. Each edge of the photo or of a face limits
+    where the crop starts, and each pair of a lower and an upper limit then limits the scale."""
+    lowest, highest = Fraction(0), None
+    for start, size in [("x", "width"), ("y", "height")]:
+        side, faces = Fraction(line[size]), photo["faces"]
+        at_least = [(0, 0)] + [(f[start] + f[size], INSET - side) for f in faces]
+        at_most = [(photo[size], -side)] + [(f[start], -INSET) for f in faces]
+        for (low, low_slope), (high, high_slope) in product(at_least, at_most):
+            limit = Fraction(high - low) / (low_slope - high_slope)
+            if low_slope < high_slope:
+                lowest = max(lowest, limit)
+            elif highest is None or limit < highest:
+                highest = limit
+    return highest if 0 < highest >= lowest else None
+
+
+def reason_to_hold(line, photo):
+    short, long = sorted([line["width"], line["height"]])
+    if short > WIDTH - 2 * MARGIN or long > HEIGHT - 2 * MARGIN:
+        return "too_large"
+    return None if largest_safe_scale(line, photo) else "no_safe_crop"
+
+
 def check_crop(placed, photo):
     crop = placed["crop"]
+    assert reason_to_hold(placed, photo) is None, placed
+    largest = largest_safe_scale(placed, photo)
+    assert abs(crop["width"] - largest * placed["width"]) <= ROUNDING, placed
+    assert placed["zoomed"] == all(largest * placed[s] < photo[s] for s in ["width", "height"])
     scale = crop["width"] / placed["width"]
     assert abs(crop["height"] / placed["height"] - scale) <= ROUNDING, placed
     for start, size in [("x", "width"), ("y", "height")]:
-        assert 0 <= crop[start] and crop[start] + crop[size] <= photo[size] + ROUNDING, placed
+        assert 0 <= crop[start] and crop[start] + crop[size] <= photo[size], placed
         low = crop[start] + INSET * scale - ROUNDING
         high = crop[start] + crop[size] - INSET * scale + ROUNDING
         assert all(low <= f[start] and f[start] + f[size] <= high for f in photo["faces"]), placed
@@ -73,24 +131,39 @@ def check_sheet(sheet, photos, orders):
     assert sheet["waste"]["area"] == waste, sheet
 
 
-def key(order, line):
-    return order, line["photo"], Fraction(line["width"]), Fraction(line["height"])
+def count(lines):
+    totals = Counter()
+    for line in lines:
+        size = Fraction(line["width"]), Fraction(line["height"])
+        totals[line["order"], line["family"], line["photo"], size] += line.get("quantity", 1)
+    return +totals
 
 
-photos, orders = make_job(random.Random(1))
-output = run(photos, orders)
-assert run(photos, orders) == output, "the same job got two plans"
-plan = json.loads(output, parse_float=Fraction)
-for sheet in plan["sheets"]:
-    check_sheet(sheet, photos, orders)
+def check_job(photos, orders):
+    output = run(photos, orders)
+    assert run(photos, orders) == output, "the same job got two plans"
+    plan = json.loads(output, parse_float=Fraction)
+    for sheet in plan["sheets"]:
+        check_sheet(sheet, photos, orders)
+    for line in plan["held_back"]:
+        assert line["reason"] == reason_to_hold(line, photos[line["photo"]]), line
 
-ordered = {key(o["id"], line): line["quantity"] for o in orders.values() for line in o["prints"]}
-printed = Counter(key(p["order"], p) for sheet in plan["sheets"] for p in sheet["prints"])
-held = {key(line["order"], line): line["quantity"] for line in plan["held_back"]}
-assert not held.keys() & printed.keys() and {**held, **printed} == ordered
-assert {line["reason"] for line in plan["held_back"]} == {"too_large", "no_safe_crop"}
+    ordered = count(
+        dict(line, order=order["id"], family=order["family"])
+        for order in orders.values()
+        for line in order["prints"]
+    )
+    printed = count(placed for sheet in plan["sheets"] for placed in sheet["prints"])
+    held = count(plan["held_back"])
+    assert not held.keys() & printed.keys() and held + printed == ordered
+    assert {line["reason"] for line in plan["held_back"]} == {"too_large", "no_safe_crop"}
 
-totals = plan["totals"]
-assert (totals["prints"], totals["held_back"]) == (sum(printed.values()), sum(held.values()))
-assert totals["waste"]["area"] == sum(sheet["waste"]["area"] for sheet in plan["sheets"])
-assert totals["sheets"] <= 1903, "the packing got worse"
+    totals = plan["totals"]
+    assert (totals["prints"], totals["held_back"]) == (sum(printed.values()), sum(held.values()))
+    assert totals["waste"]["area"] == sum(sheet["waste"]["area"] for sheet in plan["sheets"])
+    return plan
+
+
+school_day = check_job(*make_job(random.Random(1)))
+assert school_day["totals"]["sheets"] <= 1903, "the packing got worse"
+check_job(*make_untidy_job(random.Random(2)))
