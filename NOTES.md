@@ -23,8 +23,8 @@
 
 ## Other rules that a user would notice
 - Holding a print back doesn't hold back the rest of its order, even a sealed one.
-- A crop sits in the middle of the positions that are safe, so it's centered unless a face is in
-  the way.
+- A crop sits in the middle of the positions that are safe. So it's centered if every position is,
+  and otherwise shifts toward the faces.
 - Sealed orders come first, in the order of the file and each on consecutive sheets. The shared
   sheets follow, and an open order may be spread over many of them.
 - A mistake in the input refuses the whole job: an unknown field, a face outside its photo, a name

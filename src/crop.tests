@@ -22,6 +22,15 @@ test "a crop moves to keep a face" {
     == Window { x: 0, y: 1000, width: 4000, height: 5000 }
 }
 
+test "a crop sits in the middle of the safe positions, from side to side too" {
+  // The crop may start anywhere from 0 to 775, so even the photo's center at 500 isn't chosen.
+  size = PrintSize { width: 10, height: 8 }
+  face = Face { x: 900, y: 1500, width: 1000, height: 1000 }
+  landscape = Photo { id: "p", width: 6000, height: 4000, faces: [face] }
+  expect choose(landscape, size, 0.25).map(crop => crop.window(size))
+    == Window { x: 387.5, y: 0, width: 5000, height: 4000 }
+}
+
 test "faces may touch the safe box, but not cross it by a pixel" {
   upper = Face { x: 125, y: 500, width: 1000, height: 1000 }
   expect window_for([upper, Face { x: 2875, y: 4250, width: 1000, height: 1000 }])

@@ -111,6 +111,14 @@ test "a sealed order for another family's photo is refused" with scenarios {
   )
 }
 
+test "each mistake in the orders gets a line" with scenarios {
+  expect_refusal(
+    "orders",
+    orders_json.replace("1003", "1002").replace(`"bo"`, `"cy"`),
+    "order 1002 asks for photo cy, which isn't listed\nimpose: order 1002 is listed more than once",
+  )
+}
+
 test "a missing file or operand gives exit code 2" with scenarios {
   with_example(() => {
     expect run_command("paper photos x")

@@ -60,8 +60,12 @@ type Copies = Int where 1 <= it <= 9
 data Line { family: Family, width: PrintSide, height: PrintSide, copies: Copies, is_bad: Bool }
 type Lines = List<Line> where it.size <= 10
 
+fn owner_of(printed: Item) -> Text {
+  if printed.is_sealed { printed.order } else { "shared" }
+}
+
 // The proofs allow `Plan.new` to panic if the packer breaks a rule, so this shows that it doesn't.
-test "any job gets a plan, with the right prints and no blank sheet" (
+test "any job gets a plan, with the right prints, its sheets in order and none blank" (
   lines: Lines,
   width: PaperSide,
   height: PaperSide,
@@ -85,4 +89,16 @@ test "any job gets a plan, with the right prints and no blank sheet" (
     expect count == if plan.decisions[index] is :print(_) { line.copies } else { 0 }
     expect count == 0 or not line.is_bad
   }
+
+  // Each sealed order's sheets are together, in the order of the file, and the shared ones follow.
+  var expected = List<Text>()
+  for index, each_item in items {
+    if each_item.is_sealed and plan.decisions[index] is :print(_) {
+      expected.push_unique(each_item.order)
+    }
+  }
+
+  var owners = plan.sheets.map(page => owner_of(items[page.prints[0].item]))
+  owners.dedup()
+  expect owners == expected or owners == expected + ["shared"]
 }
