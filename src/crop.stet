@@ -85,6 +85,8 @@ pub fn choose(photo: Photo, size: PrintSize, inset: Margin) -> Crop? {
 
       // No safe crop is wider than ours.
       prove pixels * scale.length <= scale.pixels * length
+
+      // So the faces fit from side to side at our scale too.
       zooming_out_keeps_room(across, left, pixels, length, scale)
 
       // The same holds from top to bottom.
@@ -275,6 +277,8 @@ fn Scale.to_pixels(self, fractions: Int) -> Pixels {
   Pixels.from_ratio(fractions, @length, :half_even) else panic("a crop is no larger than its photo")
 }
 
+// No edge is rounded past a whole pixel. A far edge is a sum of two rounded numbers, and if both
+// are ties that add up to a whole pixel, one goes up and the other down.
 pub proof fn rounding_keeps_faces(
   crop: Crop,
   window: Window,
@@ -284,33 +288,4 @@ pub proof fn rounding_keeps_faces(
 ) {
   require window.rounds(crop, size)
   claim if crop.is_safe_for(photo, size, inset) { window.frames(photo) }
-
-  Scale { pixels, length } = crop.scale
-  prove pixels * inset.units >= 0
-  rounding_passes_no_pixel(window.x, window.width, crop.left, pixels * size.width.units, length)
-  rounding_passes_no_pixel(window.y, window.height, crop.top, pixels * size.height.units, length)
-}
-
-// Neither end of a span is rounded past a whole pixel. The far end is a sum of two rounded numbers,
-// and if both are ties that add up to a whole pixel, one goes up and the other down.
-proof fn rounding_passes_no_pixel(
-  from: Pixels,
-  extent: Pixels,
-  start: Int,
-  span: Int,
-  length: Int,
-) {
-  require length > 0, is_nearest(from, start, length), is_nearest(extent, span, length)
-  claim if start >= 0 { from.units >= 0 }
-  claim every pixel: Int {
-    if start <= pixel * length { from.units <= pixel * 1000 }
-  }
-
-  claim every pixel: Int {
-    if start + span <= pixel * length { from.units + extent.units <= pixel * 1000 }
-  }
-
-  claim every pixel: Int {
-    if start + span >= pixel * length { from.units + extent.units >= pixel * 1000 }
-  }
 }

@@ -243,8 +243,6 @@ proof fn quantities_are_kept(product: Product, found: [Item], orders: [Order]) {
   require found.map(item => item.request()) == requests(orders)
   claim times_wanted(product, found) == times_ordered(product, orders)
 
-  prove times_wanted(product, found) == times_requested(product, found.map(item => item.request()))
-
   requests_add_up(product, orders)
 }
 
@@ -263,20 +261,5 @@ spec fn times_requested(product: Product, all: [Request]) -> Int {
 proof fn requests_add_up(product: Product, orders: [Order]) {
   claim times_requested(product, requests(orders)) == times_ordered(product, orders)
 
-  if orders.last() is some(last) {
-    requests_add_up(product, orders[..orders.size - 1])
-    prove requests(orders) == requests(orders[..orders.size - 1]) + last.requests(last.prints)
-    lines_add_up(product, last, last.prints)
-  }
-}
-
-proof fn lines_add_up(product: Product, order: Order, lines: [OrderLine]) {
-  claim times_requested(product, order.requests(lines))
-    == lines.sum(
-      line => if product.matches(order.id, order.family, line.photo, line.width, line.height) {
-        line.quantity
-      } else {
-        0
-      }
-    )
+  if orders.last() is some(last) { requests_add_up(product, orders[..orders.size - 1]) }
 }

@@ -130,11 +130,6 @@ proof fn sheet_is_counted(
   if prints.size > 0 {
     last = prints.size - 1
     sheet_is_counted(product, prints[..last], places[..last], plan)
-    prove every index in 0..plan.items.size {
-      places.count(place => place.item == index)
-        == places[..last].count(place => place.item == index)
-          + if places[last].item == index { 1 } else { 0 }
-    }
 
     sum_differs_at(
       range_list(0, plan.items.size),

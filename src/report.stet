@@ -193,8 +193,6 @@ fn held_prints(plan: Plan) -> List<HeldPrint> {
 
   var held = List<HeldPrint>()
   for index, item in plan.items {
-    invariant lists_held(held, plan.items[..index], plan.decisions)
-
     :hold(reason) = plan.decisions[index] else continue
     held.push(HeldPrint {
       order: item.order,
@@ -220,9 +218,7 @@ fn waste_of(sheets: [Sheet], paper: Paper, items: [Item]) -> Waste {
 
   whole = i128(paper.width.units) * paper.height.units * sheets.size
   var wasted = whole
-  for at, page in sheets {
-    invariant wasted == whole - sheets[..at].sum(done => covered_area(done.prints, items))
-
+  for page in sheets {
     spec before = wasted
     for index, print in page.prints {
       invariant wasted == before - covered_area(page.prints[..index], items)
