@@ -39,6 +39,16 @@ test "a gap is only needed between prints" {
   expect orders_by_sheet([item("a", 11.5, 8.68751, 2)]) == ["a", "a"]
 }
 
+test "a block of upright prints and a block of turned ones share a sheet" {
+  // Two columns of four upright wallets and two of six turned ones make 20 to a sheet.
+  letter = Paper { ..twelve_by_eighteen, width: 8.5, height: 11, edge_margin: 0, gap: 0 }
+  expect Plan.new(letter, [item("a", 1.75, 2.5, 400)]).sheets.size == 20
+
+  // Six lie one way and four the other.
+  eighteen_by_twelve = Paper { ..twelve_by_eighteen, width: 18, height: 12 }
+  expect Plan.new(eighteen_by_twelve, [item("a", 3.5, 5, 10)]).sheets.size == 1
+}
+
 test "the largest lengths don't overflow" {
   paper = Paper { ..twelve_by_eighteen, width: 10_000, height: 10_000, edge_margin: 0, gap: 10_000 }
   no_faces = Frozen.of(Photo { id: "logo", width: 1, height: 1, faces: [] })
