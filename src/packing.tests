@@ -88,3 +88,37 @@ test "exactly what's demanded is placed, where a guillotine can cut it out" (
 
   expect placed == demands.map(each_demand => each_demand.count)
 }
+
+// The most prints that a technician could lay out by hand: one cut, anywhere and in either
+// direction, with a grid of upright prints on one side and a grid of turned ones on the other.
+fn most_in_two_grids(sheet: Shape, print: Shape) -> Int {
+  var most = 0
+  for cut in 0..=sheet.width {
+    upright = (cut / print.width) * (sheet.height / print.height)
+    turned = ((sheet.width - cut) / print.height) * (sheet.height / print.width)
+    most = max(most, upright + turned)
+  }
+
+  for cut in 0..=sheet.height {
+    upright = (sheet.width / print.width) * (cut / print.height)
+    turned = (sheet.width / print.height) * ((sheet.height - cut) / print.width)
+    most = max(most, upright + turned)
+  }
+
+  most
+}
+
+// In quarters of an inch, prints are from 1.25 to 10 inches, and sheets from 10 to 40.
+type PrintSide = Int where 5 <= it <= 40
+type SheetSide = Int where 40 <= it <= 160
+
+test "prints of one size never take more sheets than two grids to a sheet would" (
+  print_sides: (PrintSide, PrintSide),
+  sheet_sides: (SheetSide, SheetSide),
+  sheets: SmallCount,
+) {
+  print = Shape { width: print_sides.0, height: print_sides.1 }
+  sheet = Shape { width: sheet_sides.0, height: sheet_sides.1 }
+  count = sheets * most_in_two_grids(sheet, print)
+  expect sheet_count(pack(sheet, [Demand { shape: print, count }])) <= sheets
+}
