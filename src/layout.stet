@@ -41,6 +41,9 @@ const steps_to_place = 10
 // How many of the most valuable pieces are tried in each space.
 const search_breadth = 10
 
+// The most rows or columns that are tried in a block that leaves some of its space to others.
+const search_strips = 16
+
 // Returns a layout with at most `wanted[i]` of piece i. It's empty only if no wanted piece fits.
 // Each block is chosen by looking ahead, until the effort is spent, and greedily after that.
 pub fn fill(sheet: Shape, pieces: [Piece], wanted: [Int], edit effort: Effort) -> List<Block> {
@@ -76,7 +79,7 @@ fn Draft.best_move(self, space: Space, pieces: [Piece], edit effort: Effort) -> 
   best
 }
 
-// For each piece and each way round: a full grid, one row, one column and a single copy.
+// The blocks that are worth trying in a space, of the most valuable pieces, each way round.
 fn Draft.candidates(self, space: Space, pieces: [Piece]) -> List<Block> {
   var fitting = List<Size>()
   for index, piece in pieces {
@@ -88,11 +91,7 @@ fn Draft.candidates(self, space: Space, pieces: [Piece]) -> List<Block> {
   for index in fitting.first_items(search_breadth) {
     for shape in [pieces[index].shape, pieces[index].shape.turned()] {
       if not space.holds(shape) { continue }
-      grid = space.largest_block(index, shape, @wanted[index])
-      tallest = min(space.height / shape.height, @wanted[index])
-      for (columns, rows) in [(grid.columns, grid.rows), (grid.columns, 1), (1, tallest), (1, 1)] {
-        blocks.push_unique(Block { ..grid, columns, rows })
-      }
+      for block in space.blocks_to_try(index, shape, @wanted[index]) { blocks.push_unique(block) }
     }
   }
 
@@ -111,9 +110,7 @@ fn Draft.finish_greedily(edit self, pieces: [Piece], edit effort: Effort) {
     }
 
     index = best else continue
-    upright = space.largest_block(index, pieces[index].shape, @wanted[index])
-    turned = space.largest_block(index, pieces[index].shape.turned(), @wanted[index])
-    block = if turned.count() > upright.count() { turned } else { upright }
+    block = space.greedy_block(index, pieces[index].shape, @wanted[index])
     @place(block, space, space.roomiest_cut(block), pieces[index].value)
   }
 }
@@ -133,12 +130,40 @@ fn Draft.place(edit self, block: Block, space: Space, cut: Cut, piece_value: F64
 fn Space.area(self) -> Int { @width * @height }
 fn Space.holds(self, shape: Shape) -> Bool { shape.width <= @width and shape.height <= @height }
 fn Space.holds_either_way(self, shape: Shape) -> Bool { @holds(shape) or @holds(shape.turned()) }
+fn Space.capacity(self, shape: Shape) -> Int { (@width / shape.width) * (@height / shape.height) }
 
 // Returns as many full rows as there's room and demand for, which is none if the shape doesn't fit.
 fn Space.largest_block(self, piece: Size, shape: Shape, wanted: Int) -> Block {
   columns = min(@width / shape.width, wanted)
   rows = if columns == 0 { 0 } else { min(@height / shape.height, wanted / columns) }
   Block { piece, shape, x: @x, y: @y, columns, rows }
+}
+
+// Turns the shape whichever way has room for more of what's wanted. That counts a last row that's
+// only partly filled, which isn't in the block but can follow it.
+fn Space.greedy_block(self, piece: Size, shape: Shape, wanted: Int) -> Block {
+  upright = @largest_block(piece, shape, wanted)
+  turned = @largest_block(piece, shape.turned(), wanted)
+  upright_merit = (min(@capacity(shape), wanted), upright.count())
+  turned_merit = (min(@capacity(shape.turned()), wanted), turned.count())
+  if turned_merit > upright_merit { turned } else { upright }
+}
+
+// A full grid, each number of whole rows or whole columns, and a single copy. Stopping short of a
+// full grid can leave room for more prints that lie the other way. The shape has to fit.
+fn Space.blocks_to_try(self, piece: Size, shape: Shape, wanted: Int) -> List<Block> {
+  grid = @largest_block(piece, shape, wanted)
+  var blocks: List<Block> = [grid]
+  for rows in 1..=min(grid.rows, search_strips) { blocks.push(Block { ..grid, rows }) }
+
+  tallest = min(@height / shape.height, wanted)
+  widest = min(@width / shape.width, wanted / tallest)
+  for columns in 1..=min(widest, search_strips) {
+    blocks.push(Block { ..grid, columns, rows: tallest })
+  }
+
+  blocks.push(Block { ..grid, columns: 1, rows: 1 })
+  blocks
 }
 
 // Returns what's left to the right of a block in this space's corner, and below it.

@@ -26,6 +26,10 @@ test "small pieces are saved for the sheets that need them" {
   expect sheets_for(12, 10, [demand(7, 10, 40), demand(6, 5, 40)]) == 40
 }
 
+test "a last row that's partly filled counts when a piece is turned one way or the other" {
+  expect sheets_for(157, 73, [demand(7, 6, 540)]) == 2
+}
+
 data Rectangle { left: Int, top: Int, right: Int, bottom: Int }
 
 fn rectangles(blocks: [Block]) -> List<Rectangle> {
