@@ -49,6 +49,14 @@ test "a block of upright prints and a block of turned ones share a sheet" {
   expect Plan.new(eighteen_by_twelve, [item("a", 3.5, 5, 10)]).sheets.size == 1
 }
 
+test "letter paper goes as far whether it's called 8.5 x 11 or 11 x 8.5" {
+  items = [item("a", 2.5, 3.5, 975), item("b", 1.75, 2.5, 1024)]
+  upright = Paper { ..twelve_by_eighteen, width: 8.5, height: 11 }
+  sideways = Paper { ..twelve_by_eighteen, width: 11, height: 8.5 }
+  expect Plan.new(sideways, items).sheets.size <= 176
+  expect Plan.new(upright, items).sheets.size <= 176
+}
+
 test "the largest lengths don't overflow" {
   paper = Paper { ..twelve_by_eighteen, width: 10_000, height: 10_000, edge_margin: 0, gap: 10_000 }
   no_faces = Frozen.of(Photo { id: "logo", width: 1, height: 1, faces: [] })
