@@ -93,6 +93,14 @@ test "exactly what's demanded is placed, where a guillotine can cut it out" (
   expect placed == demands.map(each_demand => each_demand.count)
 }
 
+test "a job takes as many sheets whichever side of the paper is called its width" (
+  wishes: FewDemands,
+  extra_height: SmallSide,
+) {
+  demands = wishes.map(((width, height, count)) => demand(width, height, 10 * count))
+  expect sheets_for(12, 12 + extra_height, demands) == sheets_for(12 + extra_height, 12, demands)
+}
+
 // The most prints that a technician could lay out by hand: one cut, anywhere and in either
 // direction, with a grid of upright prints on one side and a grid of turned ones on the other.
 fn most_in_two_grids(sheet: Shape, print: Shape) -> Int {
