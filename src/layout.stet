@@ -7,7 +7,7 @@ pub type Side = Int where 1 <= it <= 2_000_000_000
 pub data Shape { width: Side, height: Side }
 
 pub fn Shape.area(self) -> Int { @width * @height }
-fn Shape.turned(self) -> Shape { Shape { width: @height, height: @width } }
+pub fn Shape.turned(self) -> Shape { Shape { width: @height, height: @width } }
 
 pub fn Shape.upright(self) -> Shape {
   if @width <= @height { self } else { @turned() }
@@ -20,6 +20,11 @@ pub data Piece { shape: Shape, value: F64 }
 pub data Block { piece: Size, shape: Shape, x: Int, y: Int, columns: Int, rows: Int }
 
 pub fn Block.count(self) -> Int { @columns * @rows }
+
+// The same block on a sheet whose width and height have changed places.
+pub fn Block.transposed(self) -> Block {
+  Block { piece: @piece, shape: @shape.turned(), x: @y, y: @x, columns: @rows, rows: @columns }
+}
 
 data Space { x: Int, y: Int, width: Int, height: Int }
 

@@ -6,16 +6,26 @@ pub data Demand { shape: Shape, count: Int } where count > 0
 // One layout, and the number of sheets that use it. A block's `piece` is the index of its demand.
 pub data Run { blocks: List<Block>, sheets: Int }
 
-// The search ends at whichever limit comes first. The steps take about a second.
-const search_steps = 300_000_000
-const search_rounds = 60
+// A search ends at whichever limit comes first. The steps take about half a second.
+const search_steps = 150_000_000
+const search_rounds = 30
 
 // Places exactly what's demanded. Every shape has to fit on the sheet, one way or the other.
 //
+// A search favors rows over columns, so it's made with the sheet each way round.
+pub fn pack(sheet: Shape, demands: [Demand]) -> List<Run> {
+  runs = search(sheet, demands)
+  if is_unbeatable(runs, sheet, demands) { return runs }
+
+  sideways = search(sheet.turned(), demands)
+  if sheet_count(runs) <= sheet_count(sideways) { return runs }
+  sideways.map(run => Run { ..run, blocks: run.blocks.map(block => block.transposed()) })
+}
+
 // Filling each sheet as full as possible uses up the handy small pieces, and leaves the awkward
 // ones to waste the last sheets. So the whole demand is packed many times, and the pieces that
 // ended up on wasteful sheets are worth more the next time (sequential value correction).
-pub fn pack(sheet: Shape, demands: [Demand]) -> List<Run> {
+fn search(sheet: Shape, demands: [Demand]) -> List<Run> {
   var pieces =
     demands.map(demand => Piece { shape: demand.shape, value: share(demand.shape, sheet) })
   var no_effort = Effort { steps: 0 }, effort = Effort { steps: search_steps }
