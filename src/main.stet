@@ -36,23 +36,38 @@ fn load<T: Json + Owned>(file: cli.File) -> T {
     }
   }
 
+  claim if fails {
+    io.read(file.path()) failed _ or any io.read(path, _) returned contents {
+      path == file.path() and json.decode_strict<T>(contents) fails
+    }
+  }
+
   contents = io.read(file.path()) catch e { fail BadInput { messages: [e.unquoted()] } }
   json.decode_strict<T>(contents) catch e { fail BadInput { messages: ["{file.text()}: {e}"] } }
+}
+
+spec fn are_loaded(options: Options, paper: Paper, photos: [Photo], orders: [Order]) -> Bool {
+  any load<Paper>(file) returned loaded { file == options.paper and loaded == paper }
+    and any load<List<Photo>>(file) returned loaded { file == options.photos and loaded == photos }
+    and any load<List<Order>>(file) returned loaded { file == options.orders and loaded == orders }
 }
 
 fn make_report(options: Options) -> Report {
   // The planner is given all that the three files say, and its report is passed on unchanged.
   claim if succeeds {
     any planner.run(paper, photos, orders) returned summary {
-      summary == result
-        and any load<Paper>(file) returned loaded { file == options.paper and loaded == paper }
-        and any load<List<Photo>>(file) returned loaded {
-          file == options.photos and loaded == photos
-        }
-        and any load<List<Order>>(file) returned loaded {
-          file == options.orders and loaded == orders
-        }
+      summary == result and are_loaded(options, paper, photos, orders)
     }
+  }
+
+  // A job is refused only for a file that can't be read, or by the planner.
+  claim if fails {
+    load<Paper>(options.paper) failed _
+      or load<List<Photo>>(options.photos) failed _
+      or load<List<Order>>(options.orders) failed _
+      or any planner.run(paper, photos, orders) failed _ {
+        are_loaded(options, paper, photos, orders)
+      }
   }
 
   paper = load<Paper>(options.paper)
