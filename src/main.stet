@@ -83,6 +83,7 @@ fn complain(message: Str) { Log.line("impose: {system.unquoted_line(message)}") 
 fn main() -> u8 {
   // No plan is written but the planner's, for the files that were named.
   claim io.write_stdout.calls.size <= 1
+  claim never uses Console except [io.write_stdout, cli.read, cli.report]
   claim before io.write_stdout(output) {
     any cli.read<Options>(_, _, _, _, _) returned options {
       any make_report(given) returned summary {
