@@ -75,11 +75,13 @@ pub spec fn times_held(product: Product, lines: [HeldPrint]) -> Int {
   )
 }
 
-// Rule 5. Each print keeps the margin from the sheet's edges, and the gap from every other print.
+// Rule 5. Each print lies upright or a quarter turn clockwise. It keeps the margin from the sheet's
+// edges, and the gap from every other print.
 pub spec fn keeps_distances(page: SheetReport, paper: Paper) -> Bool {
   (margin, gap) = (paper.edge_margin.units, paper.gap.units)
   every i, a in page.prints {
-    margin <= a.x.units
+    (a.rotation == 0 or a.rotation == 90)
+      and margin <= a.x.units
       and right(a) <= paper.width.units - margin
       and margin <= a.y.units
       and bottom(a) <= paper.height.units - margin
