@@ -165,5 +165,5 @@ def check_job(photos, orders):
 
 
 school_day = check_job(*make_job(random.Random(1)))
-assert school_day["totals"]["sheets"] <= 1903, "the packing got worse"
+assert school_day["totals"]["sheets"] <= 1902, "the packing got worse"
 check_job(*make_untidy_job(random.Random(2)))
