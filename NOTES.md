@@ -3,12 +3,20 @@
 ## Open questions about the spec
 - **May a crop zoom in?** The spec holds a print back only if *no* crop is safe, and a tighter crop
   can save a face near the photo's edge. So the planner zooms in, as little as it can, and says so.
-  It sets no lowest resolution.
+  It sets no lowest resolution: a small face 3 pixels from the edge can give an 8 x 10 made from
+  192 x 240 pixels, with exit code 0. The alternative is to hold back a print below some resolution.
 - **May an 8 x 10 be made as a 10 x 8?** No: a size is the picture's width and then its height, as
   ordered. A print may lie sideways on the sheet, but its crop is never turned.
 - **What is "another family's picture"?** Any print of another order, even one from the same
   family. If the photos file says whose a photo is, it's also a photo that isn't the ordering
   family's, and a sealed order that asks for one is refused as a mistake in the input.
+- **Must every photo say whose it is?** No: one with no `family` is taken for a class picture, so
+  any sealed order may have it, even if it's a portrait whose `family` was forgotten. The
+  alternative is to require the field, and have class pictures say that they are.
+- **Should one bad line stop the day?** It does: a mistake refuses the whole job. The alternative is
+  to hold back just the order that it touches.
+- **May a sealed order go out with a print missing?** Its other prints go ahead. The missing one is
+  in the held list, but its sheets aren't marked. The alternative is to hold back the whole order.
 - **What if a print is larger than the paper?** The spec doesn't say. It's reported and held back,
   so that the other prints can go ahead.
 
