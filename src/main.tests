@@ -134,3 +134,49 @@ test "lost output gives exit code 3" with scenarios {
     expect process.wait_for_exit(1m) == 3
   })
 }
+
+// Paper that holds one 8 x 10 to a sheet.
+const small_paper = """
+  \{"unit": "inches", "width": 8.5, "height": 10.5, "edge_margin": 0.25, "gap": 0.125,
+   "safe_inset": 0.125}
+  """
+
+// A photo that suits an 8 x 10. `labels` are its id, and any fields that say whose it is.
+fn portrait(labels: Str) -> Text {
+  """
+    \{{labels}, "width": 4000, "height": 6000,
+     "faces": [\{"x": 1400, "y": 900, "width": 1200, "height": 1600}]}
+    """
+}
+
+fn order_of(id: Str, family: Str, sealed: Bool, prints: [Text]) -> Text {
+  """
+    \{"id": "{id}", "family": "{family}", "sealed": {sealed}, "prints": [{prints.join(", ")}]}
+    """
+}
+
+fn prints_of(photo: Str, width: Str, height: Str, quantity: Int) -> Text {
+  """
+    \{"photo": "{photo}", "width": {width}, "height": {height}, "quantity": {quantity}}
+    """
+}
+
+fn with_job(paper: Str, photos: [Text], orders: [Text], scene: fn()) {
+  scenarios.run(main, autostart: false, () => {
+    write_file("paper", paper)
+    write_file("photos", "[{photos.join(", ")}]")
+    write_file("orders", "[{orders.join(", ")}]")
+    scene()
+  })
+}
+
+test "a sealed order for a portrait whose family was forgotten is refused" with scenarios {
+  orders = [order_of("1001", "Ames", true, [prints_of("bo", "8", "10", each(1, 0))])]
+  with_job(small_paper, [portrait(`"id": "bo"`)], orders, () => {
+    expect run_command("paper photos orders") == CommandResult {
+      exit_code: 2,
+      stderr: "impose: order 1001 is sealed, but asks for photo bo, "
+        + "which has no family and isn't a class picture\n",
+    }
+  })
+}
