@@ -123,7 +123,7 @@ spec fn are_distinct(ids: [Name]) -> Bool {
 }
 
 spec fn Order.may_have(self, photo: Photo) -> Bool {
-  not @sealed or photo.family is none or photo.family == @family
+  not @sealed or photo.class_picture or photo.family == @family
 }
 
 // Returns an item for each line that asks for a print, or fails with every mistake that it finds.
@@ -144,10 +144,11 @@ pub fn items(orders: [Order], photos: [Photo]) -> List<Item> {
     if succeeds { quantities_are_kept(product, result, orders) }
   }
 
-  // No sealed order goes ahead with a photo that's marked as another family's.
+  // No sealed order goes ahead with a photo that isn't marked as its family's or as a class
+  // picture.
   claim if succeeds {
     every item in result {
-      if item.is_sealed and item.photo.family is some(owner) { owner == item.family }
+      if item.is_sealed { item.photo.family == item.family or item.photo.class_picture }
     }
   }
 

@@ -180,3 +180,18 @@ test "a sealed order for a portrait whose family was forgotten is refused" with 
     }
   })
 }
+
+test "a class picture with a family is refused, ordered or not" with scenarios {
+  photos = [
+    portrait(`"id": "ann", "family": "Ames"`),
+    portrait(`"id": "class-3b", "family": "Ames", "class_picture": true`),
+  ]
+
+  orders = [order_of("1001", "Ames", true, [prints_of(each("ann", "class-3b"), "8", "10", 1)])]
+  with_job(small_paper, photos, orders, () => {
+    expect run_command("paper photos orders") == CommandResult {
+      exit_code: 2,
+      stderr: `impose: photos: "[1]": can't have a family if class_picture is true` + "\n",
+    }
+  })
+}

@@ -32,8 +32,9 @@ pub spec fn is_rightly_held(line: HeldPrint, paper: Paper, photos: [Photo]) -> B
   }
 }
 
-// Rule 3. A sealed order's print is on a sheet that's labeled for that order, and isn't marked as
-// another family's picture. An open order's is on a sheet with no label. So the two never mix.
+// Rule 3. A sealed order's print is on a sheet that's labeled for that order, and is marked as that
+// family's picture or as a class picture. An open order's is on a sheet with no label. So the two
+// never mix.
 pub spec fn keeps_seal(page: SheetReport, orders: [Order], photos: [Photo]) -> Bool {
   every print in page.prints {
     any order in orders {
@@ -41,7 +42,7 @@ pub spec fn keeps_seal(page: SheetReport, orders: [Order], photos: [Photo]) -> B
         and order.family == print.family
         and if order.sealed {
           page.sealed_for == order.id and every photo in photos {
-            if photo.id == print.photo and photo.family is some(owner) { owner == order.family }
+            if photo.id == print.photo { photo.family == order.family or photo.class_picture }
           }
         } else {
           page.sealed_for is none
