@@ -10,9 +10,6 @@
 - **What is "another family's picture"?** Any print of another order, even one from the same
   family. If the photos file says whose a photo is, it's also a photo that isn't the ordering
   family's, and a sealed order that asks for one is refused as a mistake in the input.
-- **Must every photo say whose it is?** No: one with no `family` is taken for a class picture, so
-  any sealed order may have it, even if it's a portrait whose `family` was forgotten. The
-  alternative is to require the field, and have class pictures say that they are.
 - **Should one bad line stop the day?** It does: a mistake refuses the whole job. The alternative is
   to hold back just the order that it touches.
 - **May a sealed order go out with a print missing?** Its other prints go ahead. The missing one is
@@ -24,7 +21,8 @@
 1. No face is cut: every face on every print is inside the safe box.
 2. A print is held back only if no crop keeps its faces safe or the paper can't hold it, and the
    technician is always told.
-3. A sealed order's sheets never carry another family's picture.
+3. A sealed order's sheets never carry another family's picture: every picture on them is marked as
+   that family's or as a class picture.
 4. Every other print appears exactly as many times as it was ordered, at the size ordered.
 5. No two prints overlap, and each keeps the cutting margins from its neighbors and the sheet's edge.
 6. No picture is stretched, and no crop reaches outside its photo.
@@ -38,7 +36,7 @@
 - A mistake in the input refuses the whole job: an unknown field, a face outside its photo, a name
   that's blank or has control characters, a repeated id, or an order for a photo that isn't listed.
 - Ids and families are compared exactly as they're written.
-- An open order may ask for any photo, since its prints are sorted by hand.
+- An open order may ask for any photo, marked or not, since its prints are sorted by hand.
 - A line with a quantity of 0 prints nothing and isn't reported, but a mistake in it still
   refuses the job.
 - The same files always give the same plan.

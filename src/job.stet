@@ -26,6 +26,7 @@ pub type Mistake =
   | repeated_order(order: Name)
   | unknown_photo(order: Name, photo: Name)
   | foreign_photo(order: Name, photo: Name)
+  | unmarked_photo(order: Name, photo: Name)
 
 pub data Mistakes { all: List<Mistake> }
 
@@ -36,6 +37,8 @@ pub fn Mistake.message(self) -> Text {
     :unknown_photo(order, photo) => "order {order} asks for photo {photo}, which isn't listed"
     :foreign_photo(order, photo) =>
       "order {order} is sealed, but asks for photo {photo}, which is another family's"
+    :unmarked_photo(order, photo) => "order {order} is sealed, but asks for photo {photo}, "
+      + "which has no family and isn't a class picture"
   }
 }
 
@@ -219,6 +222,8 @@ fn Order.items(self, photos_by_id: PhotosById, edit mistakes: List<Mistake>) -> 
 
     if @sealed and photo.family is some(owner) and owner != @family {
       mistakes.push(:foreign_photo(@id, line.photo))
+    } else if @sealed and photo.family is none and not photo.class_picture {
+      mistakes.push(:unmarked_photo(@id, line.photo))
     } else if line.quantity > 0 {
       found.push(Item {
         order: @id,

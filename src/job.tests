@@ -3,7 +3,8 @@ fn photo_of(id: Name, family: Name?) -> Photo {
 }
 
 fn school_photos() -> List<Photo> {
-  [photo_of("ann", "Ames"), photo_of("bo", "Berg"), photo_of("class", none)]
+  class = Photo { ..photo_of("class", none), class_picture: true }
+  [photo_of("ann", "Ames"), photo_of("bo", "Berg"), class, photo_of("stray", none)]
 }
 
 fn ames_order(id: Name, sealed: Bool, photos: [Name]) -> Order {
@@ -17,6 +18,11 @@ test "each line becomes an item, with its photo" {
   expect found.map(item => "{item.order} {item.is_sealed} {item.photo.id} {item.quantity}")
     == ["1 true ann 2", "1 true class 2", "2 false bo 2"]
   expect found.all(item => item.size == PrintSize { width: 5, height: 7 })
+}
+
+test "an open order may have any photo, marked or not" {
+  order = ames_order("1", false, ["ann", "bo", "class", "stray"])
+  expect items([order], school_photos()).size == 4
 }
 
 test "a line that repeats the one before it asks for more prints" {
@@ -39,11 +45,12 @@ test "a line for no prints is left out" {
 }
 
 test "every mistake is reported at once" {
-  orders = [ames_order("1", true, ["bo", "cy"]), ames_order("1", false, [])]
+  orders = [ames_order("1", true, ["bo", "stray", "cy"]), ames_order("1", false, [])]
   _ = items(orders, school_photos() + [photo_of("ann", "Ames")]) catch mistakes {
     expect mistakes.all.map(mistake => mistake.message()) == [
       "photo ann is listed more than once",
       "order 1 is sealed, but asks for photo bo, which is another family's",
+      "order 1 is sealed, but asks for photo stray, which has no family and isn't a class picture",
       "order 1 asks for photo cy, which isn't listed",
       "order 1 is listed more than once",
     ]

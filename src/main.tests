@@ -149,6 +149,18 @@ fn portrait(labels: Str) -> Text {
     """
 }
 
+const class_picture = """
+  \{"id": "class-3b", "class_picture": true, "width": 6000, "height": 4000,
+   "faces": [\{"x": 700, "y": 1500, "width": 300, "height": 400},
+             \{"x": 5000, "y": 1600, "width": 300, "height": 400}]}
+  """
+
+// The face is 3 pixels from the edge, so an 8 x 10 can only use 192 x 240 pixels.
+const bo_at_the_edge = """
+  \{"id": "bo", "family": "Berg", "width": 4000, "height": 6000,
+   "faces": [\{"x": 3, "y": 2000, "width": 150, "height": 200}]}
+  """
+
 fn order_of(id: Str, family: Str, sealed: Bool, prints: [Text]) -> Text {
   """
     \{"id": "{id}", "family": "{family}", "sealed": {sealed}, "prints": [{prints.join(", ")}]}
@@ -192,6 +204,39 @@ test "a class picture with a family is refused, ordered or not" with scenarios {
     expect run_command("paper photos orders") == CommandResult {
       exit_code: 2,
       stderr: `impose: photos: "[1]": can't have a family if class_picture is true` + "\n",
+    }
+  })
+}
+
+test "a sealed order may have a class picture, and an open one an unmarked photo" with scenarios {
+  orders = [
+    order_of("1001", "Ames", true, [prints_of("class-3b", "10", "8", 1)]),
+    order_of("1002", "Berg", true, [prints_of("bo", "8", "10", 1)]),
+    order_of("1003", "Cole", false, [prints_of("cy", "8", "10", 1)]),
+  ]
+
+  with_job(small_paper, [class_picture, portrait(`"id": "cy"`), bo_at_the_edge], orders, () => {
+    expect run_command("paper photos orders") == CommandResult {
+      stdout: """
+        Paper: 8.5 x 10.5 inches. Crops are in pixels.
+
+        Sheet 1, SEALED for order 1001, waste 9.25 square inches (10.4%)
+        order  family  photo     size    x     y     rotation  crop
+        1001   Ames    class-3b  10 x 8  0.25  0.25  90        5000 x 4000 at 500, 0
+
+        Sheet 2, SEALED for order 1002, waste 9.25 square inches (10.4%)
+        order  family  photo  size    x     y     rotation  crop
+        1002   Berg    bo     8 x 10  0.25  0.25  0         192 x 240 at 0, 1980 (zoomed in)
+
+        Sheet 3, shared, waste 9.25 square inches (10.4%)
+        order  family  photo  size    x     y     rotation  crop
+        1003   Cole    cy     8 x 10  0.25  0.25  0         4000 x 5000 at 0, 418.75
+
+        Sheets: 3 (2 sealed)
+        Prints: 3 placed, 0 held back
+        Waste: 27.75 square inches (10.4%)
+
+        """,
     }
   })
 }

@@ -20,7 +20,7 @@ expect_text() {
 
 echo '{"unit": "millimeters", "width": 210, "height": 297, "edge_margin": 5, "gap": 0,
   "safe_inset": 2}' > paper
-echo '[{"id": "ann", "width": 400, "height": 600, "faces": []}]' > photos
+echo '[{"id": "ann", "family": "Ames", "width": 400, "height": 600, "faces": []}]' > photos
 echo '[{"id": "1", "family": "Ames", "sealed": true,
   "prints": [{"photo": "ann", "width": 100, "height": 140, "quantity": 5}]}]' > orders
 expect_exit 0 "$PROGRAM" paper photos orders

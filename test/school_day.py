@@ -42,11 +42,13 @@ def make_untidy_job(rng):
             for _ in range(rng.choice([0, 1, 1, 1, 2]))
         ]
         owner = dict(family=rng.choice(families)) if number % 4 else {}
+        if number % 8 == 0:
+            owner = dict(class_picture=True)
         name = f"p{number}"
         photos[name] = dict(id=name, width=width, height=height, faces=faces, **owner)
     for number in map(str, rng.sample(range(1000), 200)):
         family, sealed = rng.choice(families), rng.random() < 0.4
-        allowed = [n for n in photos if not sealed or photos[n].get("family", family) == family]
+        allowed = [n for n in photos if not sealed or is_marked_for(family, photos[n])]
         prints = []
         for width, height in rng.choices(SIZES + [(17.5, 11.5), (17.75, 4)], k=rng.randint(0, 4)):
             line = dict(photo=rng.choice(allowed), width=width, height=height,
@@ -54,6 +56,10 @@ def make_untidy_job(rng):
             prints += [line] * rng.choice([1, 1, 2])
         orders[number] = dict(id=number, family=family, sealed=sealed, prints=prints)
     return photos, orders
+
+
+def is_marked_for(family, photo):
+    return photo.get("family") == family or photo.get("class_picture", False)
 
 
 def near_an_edge(rng, room):
