@@ -240,3 +240,29 @@ test "a sealed order may have a class picture, and an open one an unmarked photo
     }
   })
 }
+
+fn with_floor(paper: Str, floor: Str) -> Text {
+  paper.replace("}", `, "min_resolution": ` + floor + "}")
+}
+
+test "a print that would be blurred is held back" with scenarios {
+  orders = [order_of("1002", "Berg", true, [prints_of("bo", "8", "10", 1)])]
+  with_job(with_floor(small_paper, "150"), [bo_at_the_edge], orders, () => {
+    expect run_command("paper photos orders") == CommandResult {
+      exit_code: 1,
+      stdout: """
+        Paper: 8.5 x 10.5 inches. Crops are in pixels.
+
+        HELD BACK
+        order  family  photo  size    quantity  reason
+        1002   Berg    bo     8 x 10  1         the largest safe crop has too few pixels
+
+        Sheets: 0 (0 sealed)
+        Prints: 0 placed, 1 held back
+        Waste: 0 square inches (0.0%)
+
+        """,
+      stderr: "impose: 1 print is held back\n",
+    }
+  })
+}
