@@ -1,6 +1,7 @@
 // Chooses the part of a photo that a print shows. The arithmetic is exact, so a face that just
 // touches the edge of the safe box is never misjudged.
 import ./measure { Margin, PrintSize }
+import ./paper { Paper }
 import ./photo { Photo }
 
 // An enlargement: `pixels` of the photo cover `length` on paper, counted in a Measure's last place.
@@ -47,6 +48,16 @@ pub spec fn has_no_safe_crop(photo: Photo, size: PrintSize, inset: Margin) -> Bo
   every left: Int, top: Int, pixels: Int, length: Int {
     not is_safe(photo, size, inset, left, top, pixels, length)
   }
+}
+
+// Some crop is safe, but none that is, at any position or zoom, reaches the lowest resolution.
+pub spec fn has_only_blurred_crops(photo: Photo, size: PrintSize, paper: Paper) -> Bool {
+  not has_no_safe_crop(photo, size, paper.safe_inset)
+    and every left: Int, top: Int, pixels: Int, length: Int {
+      if is_safe(photo, size, paper.safe_inset, left, top, pixels, length) {
+        not paper.is_sharp_at(pixels, length)
+      }
+    }
 }
 
 // No safe crop, at any position, covers more pixels with the same length of paper.

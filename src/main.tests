@@ -266,3 +266,12 @@ test "a print that would be blurred is held back" with scenarios {
     }
   })
 }
+
+test "the floor is a whole number from 0 to 10,000" with scenarios {
+  (floor, message) = each(
+    ("150.5", "must be a whole number"),
+    ("-1", "must be 0 to 10000"),
+    ("10001", "must be 0 to 10000"),
+  )
+  expect_refusal("paper", with_floor(small_paper, floor), `paper: "min_resolution": ` + message)
+}

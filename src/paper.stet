@@ -3,14 +3,16 @@ import json { Json }
 import ./measure { Length, Margin, PrintSize }
 
 pub type Unit = inches | centimeters | millimeters
+pub type Resolution = Int where 0 <= it <= 10_000  // pixels to the inch, whatever the unit
 
 pub data Paper {
   unit: Unit,
   width: Length,
   height: Length,
-  edge_margin: Margin,  // left blank along each edge of a sheet
-  gap: Margin,          // left blank between two prints
-  safe_inset: Margin,   // from each edge of a print to its safe box
+  edge_margin: Margin,             // left blank along each edge of a sheet
+  gap: Margin,                     // left blank between two prints
+  safe_inset: Margin,              // from each edge of a print to its safe box
+  min_resolution: Resolution = 0,  // a print below this is held back
 }
   where 2 * edge_margin.units < min(width.units, height.units),
     "edge_margin leaves no room for prints"
@@ -31,6 +33,17 @@ pub spec fn Paper.is_too_small_for(self, size: PrintSize) -> Bool {
   down = @height.units - 2 * @edge_margin.units
   (width, height) = (size.width.units, size.height.units)
   (width > across or height > down) and (height > across or width > down)
+}
+
+// Whether `pixels` are enough for `length` on paper, which is counted in a Measure's last place.
+pub spec fn Paper.is_sharp_at(self, pixels: Int, length: Int) -> Bool {
+  inch = match @unit {
+    :inches => 100_000
+    :centimeters => 254_000
+    :millimeters => 2_540_000
+  }
+
+  pixels * inch >= @min_resolution * length
 }
 
 test "a print fits if it can lie either way between the margins" {

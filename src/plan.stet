@@ -10,6 +10,7 @@ pub type Decision = print(Crop) | hold(HoldReason)
 pub table HoldReason | message: Str {
   too_large          | "the print doesn't fit between the paper's margins"
   no_safe_crop       | "no crop keeps every face inside the safe box"
+  low_resolution     | "the largest safe crop has too few pixels"
 }
 
 // `decisions` has an entry for each item. The rules are on the type, so no report can be given a
@@ -36,8 +37,11 @@ spec fn Decision.is_right_for(self, item: Item, paper: Paper) -> Bool {
   match self {
     :print(chosen) => chosen.is_safe_for(item.photo, item.size, paper.safe_inset)
       and chosen.is_largest_for(item.photo, item.size, paper.safe_inset)
+      and paper.is_sharp_at(chosen.scale.pixels, chosen.scale.length)
     :hold(:no_safe_crop) => crop.has_no_safe_crop(item.photo, item.size, paper.safe_inset)
     :hold(:too_large) => paper.is_too_small_for(item.size)
+    :hold(:low_resolution) => not paper.is_too_small_for(item.size)
+      and crop.has_only_blurred_crops(item.photo, item.size, paper)
   }
 }
 

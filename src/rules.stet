@@ -8,7 +8,8 @@ import ./paper { Paper }
 import ./photo { Photo }
 import ./report { HeldPrint, PlacedPrint, Report, SheetReport }
 
-// Rules 1 and 6. The crop is the largest safe one, and rounding it costs no part of a face.
+// Rules 1, 6 and 7. The crop is the largest safe one and has enough pixels, and rounding it costs
+// no part of a face.
 pub spec fn is_cropped_safely(print: PlacedPrint, paper: Paper, photos: [Photo]) -> Bool {
   size = PrintSize { width: print.width, height: print.height }
   any photo in photos {
@@ -16,18 +17,23 @@ pub spec fn is_cropped_safely(print: PlacedPrint, paper: Paper, photos: [Photo])
       print.crop.rounds(exact, size)
         and exact.is_safe_for(photo, size, paper.safe_inset)
         and exact.is_largest_for(photo, size, paper.safe_inset)
+        and paper.is_sharp_at(exact.scale.pixels, exact.scale.length)
         and print.zoomed == exact.trims_both_ways(photo, size)
     }
   }
 }
 
-// Rule 2. The reason that's given for holding a print back is true.
+// Rule 2. The reason that's given for holding a print back is true, and it's resolution only if
+// neither of the others applies.
 pub spec fn is_rightly_held(line: HeldPrint, paper: Paper, photos: [Photo]) -> Bool {
   size = PrintSize { width: line.width, height: line.height }
   match line.reason {
     :too_large => paper.is_too_small_for(size)
     :no_safe_crop => any photo in photos {
       photo.id == line.photo and crop.has_no_safe_crop(photo, size, paper.safe_inset)
+    }
+    :low_resolution => not paper.is_too_small_for(size) and any photo in photos {
+      photo.id == line.photo and crop.has_only_blurred_crops(photo, size, paper)
     }
   }
 }

@@ -133,6 +133,7 @@ fn read_held(row: [Text]) -> HeldPrint {
     reason: match row[5] {
       "the print doesn't fit between the paper's margins" => :too_large
       "no crop keeps every face inside the safe box" => :no_safe_crop
+      "the largest safe crop has too few pixels" => :low_resolution
       else => panic("not a reason: {row[5]}")
     },
   }
