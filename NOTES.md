@@ -1,10 +1,6 @@
 # Notes
 
 ## Open questions about the spec
-- **May a crop zoom in?** The spec holds a print back only if *no* crop is safe, and a tighter crop
-  can save a face near the photo's edge. So the planner zooms in, as little as it can, and says so.
-  It sets no lowest resolution: a small face 3 pixels from the edge can give an 8 x 10 made from
-  192 x 240 pixels, with exit code 0. The alternative is to hold back a print below some resolution.
 - **May an 8 x 10 be made as a 10 x 8?** No: a size is the picture's width and then its height, as
   ordered. A print may lie sideways on the sheet, but its crop is never turned.
 - **What is "another family's picture"?** Any print of another order, even one from the same
@@ -19,16 +15,19 @@
 
 ## Rules that must always hold
 1. No face is cut: every face on every print is inside the safe box.
-2. A print is held back only if no crop keeps its faces safe or the paper can't hold it, and the
-   technician is always told.
+2. A print is held back only if the paper can't hold it, no crop keeps its faces safe, or no safe
+   crop reaches the paper file's `min_resolution`. The technician is always told.
 3. A sealed order's sheets never carry another family's picture: every picture on them is marked as
    that family's or as a class picture.
 4. Every other print appears exactly as many times as it was ordered, at the size ordered.
 5. No two prints overlap, and each keeps the cutting margins from its neighbors and the sheet's edge.
 6. No picture is stretched, and no crop reaches outside its photo.
+7. No print is made below `min_resolution`.
 
 ## Other rules that a user would notice
 - Holding a print back doesn't hold back the rest of its order, even a sealed one.
+- A crop zooms in to save a face near the photo's edge, as little as it can. Only `min_resolution`
+  limits how far.
 - A crop sits in the middle of the positions that are safe. So it's centered if every position is,
   and otherwise shifts toward the faces.
 - Sealed orders come first, in the order of the file and each on consecutive sheets. The shared

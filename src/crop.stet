@@ -230,6 +230,14 @@ pub fn Crop.is_zoomed(self, photo: Photo, size: PrintSize) -> Bool {
   @scale.shows_less_than(full_scale(photo, size))
 }
 
+// Whether the print reaches the lowest resolution. That's the crop's width in pixels over the
+// print's in inches, which is just the scale.
+pub fn Crop.is_sharp_on(self, paper: Paper) -> Bool {
+  claim result == paper.is_sharp_at(@scale.pixels, @scale.length)
+
+  not @scale.shows_less_than(Scale { pixels: paper.min_resolution, length: paper.unit.inch.units })
+}
+
 // A crop as it's reported, to the nearest thousandth of a pixel.
 pub data Window { x: Pixels, y: Pixels, width: Pixels, height: Pixels }
 pub type Pixels = Decimal(3)

@@ -275,3 +275,33 @@ test "the floor is a whole number from 0 to 10,000" with scenarios {
   )
   expect_refusal("paper", with_floor(small_paper, floor), `paper: "min_resolution": ` + message)
 }
+
+test "the floor is in pixels to the inch, even on paper in centimeters" with scenarios {
+  paper = """
+    \{"unit": "centimeters", "width": 21.32, "height": 26.4, "edge_margin": 0.5, "gap": 0.3,
+     "safe_inset": 0.3, "min_resolution": 150}
+    """
+
+  rest = `"height": 1500, "faces": [{"x": 400, "y": 400, "width": 400, "height": 500}]}`
+  photos = [`{"id": "at", "width": 1200, ` + rest, `{"id": "under", "width": 1199, ` + rest]
+  prints = [prints_of("at", "20.32", "25.4", 1), prints_of("under", "20.32", "25.4", 2)]
+  parts = [
+    `{"unit":"centimeters","sheet_width":21.32000,"sheet_height":26.40000,"sheets":[`,
+    `{"number":1,"waste":{"area":46.72,"percent":8.3},"prints":[`,
+    `{"order":"7","family":"Diaz","photo":"at","width":20.32000,"height":25.40000,`,
+    `"x":0.50000,"y":0.50000,"rotation":0,`,
+    `"crop":{"x":0.000,"y":0.000,"width":1200.000,"height":1500.000},"zoomed":false}]}],`,
+    `"held_back":[{"order":"7","family":"Diaz","photo":"under","width":20.32000,"height":25.40000,`,
+    `"quantity":2,"reason":"low_resolution"}],`,
+    `"totals":{"sheets":1,"sealed_sheets":0,"prints":1,"held_back":2,`,
+    `"waste":{"area":46.72,"percent":8.3}}}`,
+  ]
+
+  with_job(paper, photos, [order_of("7", "Diaz", false, prints)], () => {
+    expect run_command("--json paper photos orders") == CommandResult {
+      exit_code: 1,
+      stdout: parts.join("") + "\n",
+      stderr: "impose: 2 prints are held back\n",
+    }
+  })
+}

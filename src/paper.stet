@@ -2,7 +2,12 @@
 import json { Json }
 import ./measure { Length, Margin, PrintSize }
 
-pub type Unit = inches | centimeters | millimeters
+pub table Unit | inch: Length {
+  inches       | 1
+  centimeters  | 2.54
+  millimeters  | 25.4
+}
+
 pub type Resolution = Int where 0 <= it <= 10_000  // pixels to the inch, whatever the unit
 
 pub data Paper {

@@ -73,5 +73,5 @@ fn decide(item: Item, paper: Paper) -> Decision {
 
   if not paper.can_hold(item.size) { return :hold(:too_large) }
   chosen = crop.choose(item.photo, item.size, paper.safe_inset) else return :hold(:no_safe_crop)
-  :print(chosen)
+  if chosen.is_sharp_on(paper) { :print(chosen) } else { :hold(:low_resolution) }
 }

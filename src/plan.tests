@@ -1,5 +1,6 @@
-import ./measure { Length, Margin }
-import ./photo { Face, Photo }
+import ./measure { Length, Margin, PrintSize }
+import ./paper { Resolution, Unit }
+import ./photo { Extent, Face, Photo }
 import ./samples { item, sealed, twelve_by_eighteen }
 
 // The orders on each sheet, with a name for each print.
@@ -27,6 +28,44 @@ test "a held print doesn't hold back the rest of its order" {
   expect Plan.new(twelve_by_eighteen, items).decisions
     is [:hold(:no_safe_crop), :print(_), :hold(:too_large)]
   expect orders_by_sheet(items) == ["aa"]
+}
+
+// What becomes of an 8 x 10 in inches, from a photo with no faces.
+fn decision_at(min_resolution: Resolution, unit: Unit, pixels: Extent) -> Decision {
+  size = match unit {
+    :inches => PrintSize { width: 8, height: 10 }
+    :centimeters => PrintSize { width: 20.32, height: 25.4 }
+    :millimeters => PrintSize { width: 203.2, height: 254 }
+  }
+
+  photo = Frozen.of(Photo { id: "p", width: pixels, height: 1_000_000, faces: [] })
+  paper = Paper { ..twelve_by_eighteen, unit, width: 300, height: 300, min_resolution }
+  decide(Item { ..item("a", 1, 1, 1), photo, size }, paper)
+}
+
+test "a print exactly at the floor is made, and one with a pixel less is held, in every unit" {
+  unit = each(Unit.all)
+  expect decision_at(150, unit, 1200) is :print(_)
+  expect decision_at(150, unit, 1199) is :hold(:low_resolution)
+  expect decision_at(10_000, unit, 80_000) is :print(_)
+  expect decision_at(10_000, unit, 79_999) is :hold(:low_resolution)
+  expect decision_at(0, unit, 1) is :print(_)
+}
+
+test "resolution is judged before the crop is rounded" {
+  // The crop is 149.9998... pixels wide, which would be reported as 150.
+  strip = Frozen.of(Photo { id: "p", width: 1000, height: 1500, faces: [] })
+  tall = Item { ..item("a", 1, 10.00001, 1), photo: strip }
+  expect decide(tall, twelve_by_eighteen) is :print(chosen)
+    and chosen.window(tall.size).width == 150
+  expect decide(tall, Paper { ..twelve_by_eighteen, min_resolution: 150 }) is :hold(:low_resolution)
+}
+
+test "the other reasons to hold a print come before its resolution" {
+  paper = Paper { ..twelve_by_eighteen, min_resolution: 10_000 }
+  items = [item("a", 12, 18, 1), with_face_on_edge(item("a", 4, 6, 1)), item("a", 4, 6, 1)]
+  expect Plan.new(paper, items).decisions
+    is [:hold(:too_large), :hold(:no_safe_crop), :hold(:low_resolution)]
 }
 
 test "a sealed order with nothing to print uses no sheet" {

@@ -66,9 +66,9 @@ def near_an_edge(rng, room):
     return rng.choice([rng.randint(0, 150), rng.randint(0, room), room - rng.randint(0, 150)])
 
 
-def run(photos, orders):
+def run(photos, orders, floor):
     paper = dict(unit="inches", width=WIDTH, height=HEIGHT, edge_margin=float(MARGIN),
-                 gap=float(GAP), safe_inset=float(INSET))
+                 gap=float(GAP), safe_inset=float(INSET), min_resolution=floor)
     files = dict(paper=paper, photos=list(photos.values()), orders=list(orders.values()))
     for name, contents in files.items():
         with open(name, "w") as file:
@@ -95,16 +95,19 @@ def largest_safe_scale(line, photo):
     return highest if 0 < highest >= lowest else None
 
 
-def reason_to_hold(line, photo):
+def reason_to_hold(line, photo, floor):
     short, long = sorted([line["width"], line["height"]])
     if short > WIDTH - 2 * MARGIN or long > HEIGHT - 2 * MARGIN:
         return "too_large"
-    return None if largest_safe_scale(line, photo) else "no_safe_crop"
+    largest = largest_safe_scale(line, photo)
+    if not largest:
+        return "no_safe_crop"
+    return "low_resolution" if largest < floor else None
 
 
-def check_crop(placed, photo):
+def check_crop(placed, photo, floor):
     crop = placed["crop"]
-    assert reason_to_hold(placed, photo) is None, placed
+    assert reason_to_hold(placed, photo, floor) is None, placed
     largest = largest_safe_scale(placed, photo)
     assert abs(crop["width"] - largest * placed["width"]) <= ROUNDING, placed
     assert placed["zoomed"] == all(largest * placed[s] < photo[s] for s in ["width", "height"])
@@ -123,14 +126,14 @@ def footprint(placed):
     return placed["x"], placed["y"], placed["x"] + across, placed["y"] + down
 
 
-def check_sheet(sheet, photos, orders):
+def check_sheet(sheet, photos, orders, floor):
     boxes = [footprint(placed) for placed in sheet["prints"]]
     for left, top, right, bottom in boxes:
         assert MARGIN <= min(left, top, WIDTH - right, HEIGHT - bottom), sheet
     for a, b in combinations(boxes, 2):
         assert GAP <= max(b[0] - a[2], a[0] - b[2], b[1] - a[3], a[1] - b[3]), sheet
     for placed in sheet["prints"]:
-        check_crop(placed, photos[placed["photo"]])
+        check_crop(placed, photos[placed["photo"]], floor)
         sealed_for = placed["order"] if orders[placed["order"]]["sealed"] else None
         assert sheet.get("sealed_for") == sealed_for, sheet
     waste = WIDTH * HEIGHT - sum(placed["width"] * placed["height"] for placed in sheet["prints"])
@@ -145,14 +148,14 @@ def count(lines):
     return +totals
 
 
-def check_job(photos, orders):
-    output = run(photos, orders)
-    assert run(photos, orders) == output, "the same job got two plans"
+def check_job(photos, orders, floor=0):
+    output = run(photos, orders, floor)
+    assert run(photos, orders, floor) == output, "the same job got two plans"
     plan = json.loads(output, parse_float=Fraction)
     for sheet in plan["sheets"]:
-        check_sheet(sheet, photos, orders)
+        check_sheet(sheet, photos, orders, floor)
     for line in plan["held_back"]:
-        assert line["reason"] == reason_to_hold(line, photos[line["photo"]]), line
+        assert line["reason"] == reason_to_hold(line, photos[line["photo"]], floor), line
 
     ordered = count(
         dict(line, order=order["id"], family=order["family"])
@@ -162,7 +165,8 @@ def check_job(photos, orders):
     printed = count(placed for sheet in plan["sheets"] for placed in sheet["prints"])
     held = count(plan["held_back"])
     assert not held.keys() & printed.keys() and held + printed == ordered
-    assert {line["reason"] for line in plan["held_back"]} == {"too_large", "no_safe_crop"}
+    reasons = {"too_large", "no_safe_crop"} | ({"low_resolution"} if floor else set())
+    assert {line["reason"] for line in plan["held_back"]} == reasons
 
     totals = plan["totals"]
     assert (totals["prints"], totals["held_back"]) == (sum(printed.values()), sum(held.values()))
@@ -173,3 +177,4 @@ def check_job(photos, orders):
 school_day = check_job(*make_job(random.Random(1)))
 assert school_day["totals"]["sheets"] <= 1902, "the packing got worse"
 check_job(*make_untidy_job(random.Random(2)))
+check_job(*make_untidy_job(random.Random(2)), floor=400)
