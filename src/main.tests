@@ -305,3 +305,84 @@ test "the floor is in pixels to the inch, even on paper in centimeters" with sce
     }
   })
 }
+
+test "each sheet of a sealed order that's short says how many prints are held back" with scenarios {
+  photos = [portrait(`"id": "ben", "family": "Berg"`), bo_at_the_edge, class_picture]
+  short = [
+    prints_of("ben", "8", "10", 2),
+    prints_of("bo", "8", "10", 2),
+    prints_of("class-3b", "8", "10", 1),
+    prints_of("bo", "11", "14", 4),
+  ]
+
+  orders = [
+    order_of("1001", "Berg", true, short),
+    order_of("1002", "Berg", true, [prints_of("ben", "8", "10", 1)]),
+  ]
+
+  with_job(with_floor(small_paper, "150"), photos, orders, () => {
+    expect run_command("paper photos orders") == CommandResult {
+      exit_code: 1,
+      stdout: """
+        Paper: 8.5 x 10.5 inches. Crops are in pixels.
+
+        Sheet 1, SEALED for order 1001, INCOMPLETE (7 held back), waste 9.25 square inches (10.4%)
+        order  family  photo  size    x     y     rotation  crop
+        1001   Berg    ben    8 x 10  0.25  0.25  0         4000 x 5000 at 0, 418.75
+
+        Sheet 2, SEALED for order 1001, INCOMPLETE (7 held back), waste 9.25 square inches (10.4%)
+        order  family  photo  size    x     y     rotation  crop
+        1001   Berg    ben    8 x 10  0.25  0.25  0         4000 x 5000 at 0, 418.75
+
+        Sheet 3, SEALED for order 1002, waste 9.25 square inches (10.4%)
+        order  family  photo  size    x     y     rotation  crop
+        1002   Berg    ben    8 x 10  0.25  0.25  0         4000 x 5000 at 0, 418.75
+
+        HELD BACK
+        order  family  photo     size     quantity  reason
+        1001   Berg    bo        8 x 10   2         the largest safe crop has too few pixels
+        1001   Berg    class-3b  8 x 10   1         no crop keeps every face inside the safe box
+        1001   Berg    bo        11 x 14  4         the print doesn't fit between the paper's margins
+
+        Sheets: 3 (3 sealed)
+        Prints: 3 placed, 7 held back
+        Waste: 27.75 square inches (10.4%)
+
+        """,
+      stderr: "impose: 7 prints are held back\n",
+    }
+  })
+}
+
+test "the JSON marks a short order's sealed sheet, but not a shared one" with scenarios {
+  photos = [portrait(`"id": "ben", "family": "Berg", "class_picture": false`)]
+  fits = prints_of("ben", "8", "10", 1)
+  orders = [
+    order_of("1001", "Berg", true, [fits, prints_of("ben", "11", "14", 3)]),
+    order_of("1002", "Berg", false, [fits, prints_of("ben", "11", "14", 1)]),
+  ]
+
+  placed = `"family":"Berg","photo":"ben","width":8.00000,"height":10.00000,`
+    + `"x":0.25000,"y":0.25000,"rotation":0,`
+    + `"crop":{"x":0.000,"y":418.750,"width":4000.000,"height":5000.000},"zoomed":false`
+  held = `"family":"Berg","photo":"ben","width":11.00000,"height":14.00000,`
+  parts: List<Text> = [
+    `{"unit":"inches","sheet_width":8.50000,"sheet_height":10.50000,"sheets":[`,
+    `{"number":1,"sealed_for":"1001","missing":3,"waste":{"area":9.25,"percent":10.4},`,
+    `"prints":[{"order":"1001",` + placed + "}]},",
+    `{"number":2,"waste":{"area":9.25,"percent":10.4},`,
+    `"prints":[{"order":"1002",` + placed + "}]}],",
+    `"held_back":[{"order":"1001",` + held + `"quantity":3,"reason":"too_large"},`,
+    `{"order":"1002",` + held + `"quantity":1,"reason":"too_large"}],`,
+    `"totals":{"sheets":2,"sealed_sheets":1,"prints":2,"held_back":4,`,
+    `"waste":{"area":18.50,"percent":10.4}}}`,
+  ]
+
+  with_job(small_paper, photos, orders, () => {
+    expect run_command("--json paper photos orders") == CommandResult {
+      exit_code: 1,
+      stdout: parts.join("") + "\n",
+      stderr: "impose: 4 prints are held back\n",
+    }
+  })
+}
