@@ -38,6 +38,10 @@ pub fn run(paper: Paper, photos: [Photo], orders: [Order]) -> Report fails job.M
     every product: Product { rules.is_accounted_for(product, result, orders) }
   }
 
+  claim if succeeds {
+    every page in result.sheets { page.tells_missing(result.held_back) }
+  }
+
   plan = Plan.new(paper, job.items(orders, photos))
   summary = Report.of(plan)
   prove every index, page in summary.sheets {

@@ -19,8 +19,13 @@ pub data Report {
 
 Report is Json
 
-// `sealed_for` is the sealed order whose envelope the sheet goes in, or none for a shared sheet.
-pub data SheetReport { number: Int, sealed_for: Text?, waste: Waste, prints: List<PlacedPrint> }
+pub data SheetReport {
+  number: Int,
+  sealed_for: Text?,  // the order whose envelope the sheet goes in, or none for a shared sheet
+  missing: Int?,      // how many of that order's prints are held back, if any are
+  waste: Waste,
+  prints: List<PlacedPrint>,
+}
 
 // `width` and `height` are as ordered, so a rotated print covers `height` across the sheet.
 pub data PlacedPrint {
@@ -100,6 +105,14 @@ spec fn HeldPrint.describes(self, item: Item, decision: Decision) -> Bool {
     and decision == :hold(@reason)
 }
 
+// Rule 8 in NOTES.md. A sheet is marked just when it's sealed for an order that has prints in the
+// held list, and gives their number.
+pub spec fn SheetReport.tells_missing(self, held_back: [HeldPrint]) -> Bool {
+  order = @sealed_for else return @missing is none
+  held = held_back.sum(line => if line.order == order { line.quantity } else { 0 })
+  if held > 0 { @missing is some(count) and count == held } else { @missing is none }
+}
+
 // The totals and the waste follow from the prints that the report itself lists.
 pub spec fn Report.adds_up(self) -> Bool {
   sheet_area = @sheet_width.units * @sheet_height.units
@@ -132,6 +145,7 @@ spec fn is_nearest(rounded: Int, numerator: Int, denominator: Int) -> Bool {
 pub fn Report.of(plan: Plan) -> Report {
   claim result.describes(plan)
   claim result.adds_up()
+  claim every page in result.sheets { page.tells_missing(result.held_back) }
 
   sheets = List.filled_by(plan.sheets.size, index => describe_sheet(plan, index))
   held_back = held_prints(plan)
@@ -164,6 +178,7 @@ fn describe_sheet(plan: Plan, index: Size) -> SheetReport {
   SheetReport {
     number: index + 1,
     sealed_for: sealed.map(print => plan.items[print.item].order),
+    missing: none,
     waste: waste_of(plan.sheets[index..index + 1], plan.paper, plan.items),
     prints: prints.map(print => describe_print(plan, print)),
   }

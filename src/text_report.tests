@@ -95,9 +95,11 @@ fn read_report(text: Str) -> Report {
 
 fn read_sheet(lines: [Str], unit: Str) -> SheetReport {
   title = blanks(lines[0], "Sheet _, _, waste _ square {unit} (_%)")
+  (owner, warning) = title[1].cut_text(", ")
   SheetReport {
     number: whole(title[0]),
-    sealed_for: if title[1] == "shared" { none } else { blanks(title[1], "SEALED for order _")[0] },
+    sealed_for: if owner == "shared" { none } else { blanks(owner, "SEALED for order _")[0] },
+    missing: warning.map(text => whole(blanks(text, "INCOMPLETE (_ held back)")[0])),
     waste: read_waste(title[2], title[3]),
     prints: lines[2..].map(line => read_print(cells(line))),
   }

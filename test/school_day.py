@@ -140,6 +140,16 @@ def check_sheet(sheet, photos, orders, floor):
     assert sheet["waste"]["area"] == waste, sheet
 
 
+def check_envelopes(sheets, orders):
+    """Whoever fills an envelope can tell from any of its sheets how many prints it's short by."""
+    filled = Counter(sheet.get("sealed_for") for sheet in sheets for _ in sheet["prints"])
+    for sheet in sheets:
+        order = orders.get(sheet.get("sealed_for"))
+        short_by = order and sum(line["quantity"] for line in order["prints"]) - filled[order["id"]]
+        assert sheet.get("missing") == (short_by or None), (sheet["number"], short_by)
+    assert any("missing" in sheet for sheet in sheets), "no envelope was short"
+
+
 def count(lines):
     totals = Counter()
     for line in lines:
@@ -154,6 +164,7 @@ def check_job(photos, orders, floor=0):
     plan = json.loads(output, parse_float=Fraction)
     for sheet in plan["sheets"]:
         check_sheet(sheet, photos, orders, floor)
+    check_envelopes(plan["sheets"], orders)
     for line in plan["held_back"]:
         assert line["reason"] == reason_to_hold(line, photos[line["photo"]], floor), line
 
