@@ -8,8 +8,6 @@
   family's, and a sealed order that asks for one is refused as a mistake in the input.
 - **Should one bad line stop the day?** It does: a mistake refuses the whole job. The alternative is
   to hold back just the order that it touches.
-- **May a sealed order go out with a print missing?** Its other prints go ahead. The missing one is
-  in the held list, but its sheets aren't marked. The alternative is to hold back the whole order.
 - **What if a print is larger than the paper?** The spec doesn't say. It's reported and held back,
   so that the other prints can go ahead.
 
@@ -23,6 +21,8 @@
 5. No two prints overlap, and each keeps the cutting margins from its neighbors and the sheet's edge.
 6. No picture is stretched, and no crop reaches outside its photo.
 7. No print is made below `min_resolution`.
+8. A sealed sheet is marked incomplete just when its order has prints held back, and gives their
+   true number.
 
 ## Other rules that a user would notice
 - Holding a print back doesn't hold back the rest of its order, even a sealed one.

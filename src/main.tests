@@ -33,7 +33,7 @@ test "--json prints the plan for another program" with scenarios {
     )
     parts = [
       `{"unit":"inches","sheet_width":12.00000,"sheet_height":18.00000,"sheets":[`,
-      `{"number":1,"sealed_for":"7","waste":{"area":181.00,"percent":83.8},"prints":[`,
+      `{"number":1,"sealed_for":"7","missing":2,"waste":{"area":181.00,"percent":83.8},"prints":[`,
       `{"order":"7","family":"Berg","photo":"bo","width":5.00000,"height":7.00000,`,
       `"x":0.25000,"y":0.25000,"rotation":0,`,
       `"crop":{"x":0.000,"y":710.000,"width":3200.000,"height":4480.000},"zoomed":true}]}],`,

@@ -109,8 +109,12 @@ spec fn HeldPrint.describes(self, item: Item, decision: Decision) -> Bool {
 // held list, and gives their number.
 pub spec fn SheetReport.tells_missing(self, held_back: [HeldPrint]) -> Bool {
   order = @sealed_for else return @missing is none
-  held = held_back.sum(line => if line.order == order { line.quantity } else { 0 })
+  held = held_for(order, held_back)
   if held > 0 { @missing is some(count) and count == held } else { @missing is none }
+}
+
+spec fn held_for(order: Text, held_back: [HeldPrint]) -> Int {
+  held_back.sum(line => if line.order == order { line.quantity } else { 0 })
 }
 
 // The totals and the waste follow from the prints that the report itself lists.
@@ -147,8 +151,9 @@ pub fn Report.of(plan: Plan) -> Report {
   claim result.adds_up()
   claim every page in result.sheets { page.tells_missing(result.held_back) }
 
-  sheets = List.filled_by(plan.sheets.size, index => describe_sheet(plan, index))
   held_back = held_prints(plan)
+  held_counts = count_by_order(held_back)
+  sheets = List.filled_by(plan.sheets.size, index => describe_sheet(plan, index, held_counts))
   Report {
     unit: plan.paper.unit,
     sheet_width: plan.paper.width,
@@ -165,7 +170,7 @@ pub fn Report.of(plan: Plan) -> Report {
   }
 }
 
-fn describe_sheet(plan: Plan, index: Size) -> SheetReport {
+fn describe_sheet(plan: Plan, index: Size, held_counts: Map<Text, Int>) -> SheetReport {
   claim result.number == index + 1 and result.describes(plan.sheets[index], plan)
   claim result.printed_area() == covered_area(plan.sheets[index].prints, plan.items)
   claim result.waste.is_rest_of(
@@ -175,10 +180,12 @@ fn describe_sheet(plan: Plan, index: Size) -> SheetReport {
 
   prints = plan.sheets[index].prints
   sealed = prints.first_where(print => plan.items[print.item].is_sealed)
+  sealed_for = sealed.map(print => plan.items[print.item].order)
+  held = if sealed_for is some(order) { held_counts.get(order) else 0 } else { 0 }
   SheetReport {
     number: index + 1,
-    sealed_for: sealed.map(print => plan.items[print.item].order),
-    missing: none,
+    sealed_for,
+    missing: if held > 0 { held } else { none },
     waste: waste_of(plan.sheets[index..index + 1], plan.paper, plan.items),
     prints: prints.map(print => describe_print(plan, print)),
   }
@@ -221,6 +228,15 @@ fn held_prints(plan: Plan) -> List<HeldPrint> {
   }
 
   held
+}
+
+// How many prints each order has held back, counting copies.
+fn count_by_order(held_back: [HeldPrint]) -> Map<Text, Int> {
+  claim every order: Text { (result.get(order) else 0) == held_for(order, held_back) }
+
+  var counts = Map<Text, Int>()
+  for line in held_back { counts.get_or_insert(line.order, 0) += line.quantity }
+  counts
 }
 
 fn waste_of(sheets: [Sheet], paper: Paper, items: [Item]) -> Waste {

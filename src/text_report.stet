@@ -23,7 +23,8 @@ pub fn render(report: Report) -> Text {
 
 fn sheet_section(sheet: SheetReport, unit: Str) -> Text {
   owner = if sheet.sealed_for is some(order) { "SEALED for order {order}" } else { "shared" }
-  "Sheet {sheet.number}, {owner}, waste {waste(sheet.waste, unit)}\n" + columns(
+  warning = if sheet.missing is some(count) { ", INCOMPLETE ({count} held back)" } else { "" }
+  "Sheet {sheet.number}, {owner}{warning}, waste {waste(sheet.waste, unit)}\n" + columns(
     ["order", "family", "photo", "size", "x", "y", "rotation", "crop"],
     sheet.prints.map(print => print_row(print)),
   )
