@@ -92,6 +92,7 @@ pub fn choose(photo: Photo, size: PrintSize, inset: Margin) -> Crop? {
     }
   } by {
     if is_safe(photo, size, inset, left, top, pixels, length) {
+      // A crop that's safe is safe in each direction by itself.
       prove across.allows(left, pixels, length) and down.allows(top, pixels, length)
 
       // No safe crop is wider than ours.
