@@ -15,6 +15,11 @@ None.
 7. No print is made below `min_resolution`.
 8. A sealed sheet is marked incomplete just when its order has prints held back, and gives their
    true number.
+9. No sheet carries two batches' prints, and each batch's sheets are consecutive.
+10. With bins, all of an open order's prints go to one bin that exists, and no other order's go
+    there from its first sheet to its last.
+11. The packing list names exactly the sheets that carry an order's prints, and its `placed` and
+    `held` are true and add up to what was ordered.
 
 ## Other rules that a user would notice
 - An 8 x 10 is never made as a 10 x 8: a size is the picture's width and then its height, as
@@ -27,12 +32,20 @@ None.
   limits how far.
 - A crop sits in the middle of the positions that are safe. So it's centered if every position is,
   and otherwise shifts toward the faces.
-- Sealed orders come first, in the order of the file and each on consecutive sheets. The shared
-  sheets follow, and an open order may be spread over many of them.
+- Batches come in the order that the file first names them, even on an order that prints nothing.
+- Within a batch, or a job that has none, sealed orders come first, in the order of the file and
+  each on consecutive sheets. The shared sheets follow, and an open order may be spread over many
+  of them.
+- With bins, each batch's open orders go into rounds in the order of the file, `bins` at a time. An
+  order with nothing placed takes no bin. Rounds share no sheets, and are numbered through the plan.
+- Each round is laid out as if its orders were the whole job. Without bins, so is each batch.
+- The packing list has a row for each order that asks for a print, by batch and then in the order
+  of the file. The held list is in the order of the file, whatever the batches.
 - One mistake refuses the whole job: an unknown field, a face outside its photo, a class picture
-  with a `family` (ordered or not), a name that's blank or has control characters, a repeated id, or
-  an order for a photo that isn't listed or that it may not have.
-- Ids and families are compared exactly as they're written.
+  with a `family` (ordered or not), a name that's blank or has control characters, a repeated id, an
+  order for a photo that isn't listed or that it may not have, or an order with no batch when
+  another has one.
+- Ids, families and batches are compared exactly as they're written.
 - An open order may ask for any photo, marked or not, since its prints are sorted by hand.
 - A line with a quantity of 0 prints nothing and isn't reported, but a mistake in it still
   refuses the job.
