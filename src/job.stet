@@ -5,7 +5,14 @@ import ./name { Name }
 import ./photo { Photo }
 
 // `sealed` has no default, so that a forgotten one can't put strangers in a family's envelope.
-pub data Order { id: Name, family: Name, sealed: Bool, prints: List<OrderLine> }
+pub data Order {
+  id: Name,
+  family: Name,
+  batch: Name? = none,  // what it's delivered with, such as its class
+  sealed: Bool,
+  prints: List<OrderLine>,
+}
+
 pub data OrderLine { photo: Name, width: Length, height: Length, quantity: Quantity }
 pub type Quantity = Int where 0 <= it <= 1_000_000
 
@@ -15,6 +22,7 @@ Order is Json
 pub data Item {
   order: Name,
   family: Name,
+  batch: Name?,
   is_sealed: Bool,
   photo: Frozen<Photo>,
   size: PrintSize,
@@ -24,6 +32,7 @@ pub data Item {
 pub type Mistake =
   | repeated_photo(photo: Name)
   | repeated_order(order: Name)
+  | missing_batch(order: Name)
   | unknown_photo(order: Name, photo: Name)
   | foreign_photo(order: Name, photo: Name)
   | unmarked_photo(order: Name, photo: Name)
@@ -34,6 +43,7 @@ pub fn Mistake.message(self) -> Text {
   match self {
     :repeated_photo(photo) => "photo {photo} is listed more than once"
     :repeated_order(order) => "order {order} is listed more than once"
+    :missing_batch(order) => "order {order} has no batch, but other orders do"
     :unknown_photo(order, photo) => "order {order} asks for photo {photo}, which isn't listed"
     :foreign_photo(order, photo) =>
       "order {order} is sealed, but asks for photo {photo}, which is another family's"
@@ -69,7 +79,7 @@ spec fn Item.request(self) -> Request {
 
 pub spec fn Item.comes_from(self, orders: [Order], photos: [Photo]) -> Bool {
   photos.has(@photo.value) and any order in orders {
-    (@order, @family, @is_sealed) == (order.id, order.family, order.sealed)
+    (@order, @family, @batch, @is_sealed) == (order.id, order.family, order.batch, order.sealed)
       and order.may_have(@photo)
   }
 }
@@ -108,8 +118,15 @@ pub spec fn times_wanted(product: Product, found: [Item]) -> Int {
   found.sum(item => if item.is_for(product) { item.quantity } else { 0 })
 }
 
-// No id is repeated, and each line asks for a photo that's listed and that its order may have.
+// The ids are valid, and either every order has a batch or none does.
 pub spec fn is_valid(orders: [Order], photos: [Photo]) -> Bool {
+  has_valid_ids(orders, photos)
+    and (every order in orders { order.batch is none }
+      or every order in orders { order.batch is not none })
+}
+
+// No id is repeated, and each line asks for a photo that's listed and that its order may have.
+spec fn has_valid_ids(orders: [Order], photos: [Photo]) -> Bool {
   are_distinct(photos.map(photo => photo.id))
     and are_distinct(orders.map(order => order.id))
     and every order in orders {
@@ -164,7 +181,7 @@ pub fn items(orders: [Order], photos: [Photo]) -> List<Item> {
       order_ids.has(id) == any earlier in orders[..at] { earlier.id == id }
     }
 
-    invariant mistakes.is_empty() == is_valid(orders[..at], photos)
+    invariant mistakes.is_empty() == has_valid_ids(orders[..at], photos)
     invariant if mistakes.is_empty() { found.map(item => item.request()) == requests(orders[..at]) }
     invariant every item in found { item.comes_from(orders, photos) }
 
@@ -173,8 +190,14 @@ pub fn items(orders: [Order], photos: [Photo]) -> List<Item> {
     found.append(order.items(photos_by_id, edit mistakes))
   }
 
+  mistakes.append(missing_batches(orders))
   if not mistakes.is_empty() { fail Mistakes { all: mistakes } }
   found
+}
+
+fn missing_batches(orders: [Order]) -> List<Mistake> {
+  if orders.all(order => order.batch is none) { return [] }
+  orders.filter(order => order.batch is none).map(order => Mistake.missing_batch(order.id))
 }
 
 type PhotosById = Map<Text, Frozen<Photo>>
@@ -204,7 +227,7 @@ fn Order.items(self, photos_by_id: PhotosById, edit mistakes: List<Mistake>) -> 
   claim every item in result {
     photos_by_id.get(item.photo.id) == item.photo
       and @may_have(item.photo)
-      and (item.order, item.family, item.is_sealed) == (@id, @family, @sealed)
+      and (item.order, item.family, item.batch, item.is_sealed) == (@id, @family, @batch, @sealed)
   }
 
   var found = List<Item>()
@@ -228,6 +251,7 @@ fn Order.items(self, photos_by_id: PhotosById, edit mistakes: List<Mistake>) -> 
       found.push(Item {
         order: @id,
         family: @family,
+        batch: @batch,
         is_sealed: @sealed,
         photo,
         size: PrintSize { width: line.width, height: line.height },

@@ -59,3 +59,8 @@ test "every mistake is reported at once" {
 
   panic("the mistakes were accepted")
 }
+
+test "an item is in its order's batch" {
+  order = Order { ..ames_order("1", false, ["ann", "bo"]), batch: "3B" }
+  expect items([order], school_photos()).map(item => item.batch else "none") == ["3B", "3B"]
+}

@@ -386,3 +386,37 @@ test "the JSON marks a short order's sealed sheet, but not a shared one" with sc
     }
   })
 }
+
+fn in_batch(batch: Str, order: Str) -> Text {
+  order.replace(`"sealed"`, `"batch": "` + batch + `", "sealed"`)
+}
+
+test "if one order has a batch, each that has none is a mistake, even with no prints"
+    with scenarios {
+  orders = [
+    order_of("1002", "Berg", false, []),
+    in_batch("3B", order_of("1001", "Ames", false, [prints_of("ann", "5", "7", each(1, 0))])),
+    order_of("1003", "Cole", true, [prints_of("cy", "5", "7", 1)]),
+  ]
+
+  with_job(small_paper, [portrait(`"id": "ann", "family": "Ames"`)], orders, () => {
+    expect run_command("paper photos orders") == CommandResult {
+      exit_code: 2,
+      stderr: """
+        impose: order 1003 asks for photo cy, which isn't listed
+        impose: order 1002 has no batch, but other orders do
+        impose: order 1003 has no batch, but other orders do
+
+        """,
+    }
+  })
+}
+
+test "a batch is checked as an id is" with scenarios {
+  order = in_batch(each("", " ", `3\nB`), order_of("1001", "Ames", false, []))
+  expect_refusal(
+    "orders",
+    "[{order}]",
+    `orders: "[0].batch": can't be blank or hold control characters`,
+  )
+}

@@ -20,6 +20,7 @@ pub fn item(order: Name, width: Length, height: Length, quantity: Quantity) -> I
   Item {
     order,
     family: order,
+    batch: none,
     is_sealed: false,
     photo: Frozen.of(Photo { id: order, width: 4000, height: 6000, faces: [face] }),
     size: PrintSize { width, height },
