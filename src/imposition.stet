@@ -1,5 +1,6 @@
-// Turns items into sheets: keeps sealed orders apart, allows for the cutting margins, and hands the
+// Turns items into sheets: keeps the groups apart, allows for the cutting margins, and hands the
 // places that the packer finds to the prints that need them.
+import ./grouping { Group }
 import ./job { Item }
 import ./layout { Block, Shape }
 import ./measure { Measure, PrintSize }
@@ -8,22 +9,16 @@ import ./paper { Paper }
 import ./sheet { Placement, Sheet }
 
 // Proposes sheets with `copies[i]` prints of item i, which has to fit on the paper if any are asked
-// for. The sealed orders come first, each on consecutive sheets, and then the shared sheets.
-pub fn propose(paper: Paper, items: [Item], copies: [Int]) -> List<Sheet> {
-  var sealed = Map<Text, List<Size>>(), open = List<Size>()
-  for index, item in items {
-    if copies[index] == 0 { continue }
-    if item.is_sealed { sealed.get_or_insert(item.order, []).push(index) } else { open.push(index) }
-  }
-
-  (sealed.values() + [open]).flat_map(group => impose(paper, items, copies, group))
+// for. The groups follow one another, and share no sheets.
+pub fn propose(paper: Paper, items: [Item], copies: [Int], groups: [Group]) -> List<Sheet> {
+  groups.flat_map(group => impose(paper, items, copies, group))
 }
 
 // Lays out a group of items that may share sheets.
-fn impose(paper: Paper, items: [Item], copies: [Int], group: [Size]) -> List<Sheet> {
+fn impose(paper: Paper, items: [Item], copies: [Int], group: Group) -> List<Sheet> {
   // For each shape, the prints that need a place, as indexes of items. The next one is the last.
   var waiting = Map<Shape, List<Size>>()
-  for index in reverse group {
+  for index in reverse group.items {
     shape = padded(items[index].size, paper).upright()
     waiting.get_or_insert(shape, []).grow_by(copies[index], index)
   }
@@ -41,7 +36,7 @@ fn impose(paper: Paper, items: [Item], copies: [Int], group: [Size]) -> List<She
       }
 
       prints.sort_by(print => (print.y.units, print.x.units))
-      sheets.push(Sheet { prints })
+      sheets.push(Sheet { batch: group.batch, prints })
     }
   }
 

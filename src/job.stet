@@ -195,6 +195,11 @@ pub fn items(orders: [Order], photos: [Photo]) -> List<Item> {
   found
 }
 
+// The batches in the order that the file first names them, even on an order that prints nothing.
+pub fn batch_names(orders: [Order]) -> List<Name> {
+  Set.of(orders.filter_map(order => order.batch)).keys()
+}
+
 fn missing_batches(orders: [Order]) -> List<Mistake> {
   if orders.all(order => order.batch is none) { return [] }
   orders.filter(order => order.batch is none).map(order => Mistake.missing_batch(order.id))

@@ -420,3 +420,61 @@ test "a batch is checked as an id is" with scenarios {
     `orders: "[0].batch": can't be blank or hold control characters`,
   )
 }
+
+// Paper that holds two 5 x 7s to a sheet.
+const two_up_paper = """
+  \{"unit": "inches", "width": 10.625, "height": 7.5, "edge_margin": 0.25, "gap": 0.125,
+   "safe_inset": 0.125}
+  """
+
+const pupils: List<Text> = [
+  portrait(`"id": "ann", "family": "Ames"`),
+  portrait(`"id": "bo", "family": "Berg"`),
+  portrait(`"id": "cy", "family": "Cole"`),
+  portrait(`"id": "di", "family": "Diaz"`),
+  portrait(`"id": "ed", "family": "Egan"`),
+  portrait(`"id": "flo", "family": "Ford"`),
+]
+
+fn five_by_sevens(photo: Str, quantity: Int) -> Text { prints_of(photo, "5", "7", quantity) }
+
+test "batches come as the file first names them, each with its sealed orders first" with scenarios {
+  orders = [
+    in_batch("4A", order_of("1001", "Ames", false, [five_by_sevens("ann", 0)])),
+    in_batch("3B", order_of("1002", "Berg", false, [five_by_sevens("bo", 1)])),
+    in_batch("4A", order_of("1003", "Cole", false, [five_by_sevens("cy", 1)])),
+    in_batch("3B", order_of("1004", "Diaz", true, [five_by_sevens("di", 1)])),
+    in_batch("3B", order_of("1005", "Egan", false, [five_by_sevens("ed", 1)])),
+    in_batch("3b", order_of("1006", "Ford", false, [five_by_sevens("flo", 1)])),
+  ]
+
+  with_job(two_up_paper, pupils, orders, () => {
+    expect run_command("paper photos orders") == CommandResult {
+      stdout: """
+        Paper: 10.625 x 7.5 inches. Crops are in pixels.
+
+        Sheet 1, batch 4A, shared, waste 44.69 square inches (56.1%)
+        order  family  photo  size   x     y     rotation  crop
+        1003   Cole    cy     5 x 7  0.25  0.25  0         4000 x 5600 at 0, 200
+
+        Sheet 2, batch 3B, SEALED for order 1004, waste 44.69 square inches (56.1%)
+        order  family  photo  size   x     y     rotation  crop
+        1004   Diaz    di     5 x 7  0.25  0.25  0         4000 x 5600 at 0, 200
+
+        Sheet 3, batch 3B, shared, waste 9.69 square inches (12.2%)
+        order  family  photo  size   x      y     rotation  crop
+        1002   Berg    bo     5 x 7  0.25   0.25  0         4000 x 5600 at 0, 200
+        1005   Egan    ed     5 x 7  5.375  0.25  0         4000 x 5600 at 0, 200
+
+        Sheet 4, batch 3b, shared, waste 44.69 square inches (56.1%)
+        order  family  photo  size   x     y     rotation  crop
+        1006   Ford    flo    5 x 7  0.25  0.25  0         4000 x 5600 at 0, 200
+
+        Sheets: 4 (1 sealed)
+        Prints: 5 placed, 0 held back
+        Waste: 143.75 square inches (45.1%)
+
+        """,
+    }
+  })
+}

@@ -1,7 +1,9 @@
 // The whole plan: what becomes of each item, and the sheets that carry the prints.
 import ./crop { Crop }
+import ./grouping
 import ./imposition
 import ./job { Item }
+import ./name { Name }
 import ./paper { Paper }
 import ./sheet { Sheet }
 
@@ -45,7 +47,8 @@ spec fn Decision.is_right_for(self, item: Item, paper: Paper) -> Bool {
   }
 }
 
-pub fn Plan.new(paper: Paper, items: [Item]) -> Plan {
+// `batch_names` gives the order of the batches, if the items have any.
+pub fn Plan.new(paper: Paper, items: [Item], batch_names: [Name] = []) -> Plan {
   claim result.paper == paper and result.items == items
 
   // A family never gets a print with a face cut, whichever sheet it's on.
@@ -63,7 +66,7 @@ pub fn Plan.new(paper: Paper, items: [Item]) -> Plan {
     0
   })
 
-  sheets = imposition.propose(paper, items, copies)
+  sheets = imposition.propose(paper, items, copies, grouping.groups(items, copies, batch_names))
   if not sheet.are_sound(sheets, paper, items, copies) { panic("the packer broke a rule") }
   Plan { paper, items, decisions, sheets }
 }

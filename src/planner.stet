@@ -42,7 +42,7 @@ pub fn run(paper: Paper, photos: [Photo], orders: [Order]) -> Report fails job.M
     every page in result.sheets { page.tells_missing(result.held_back) }
   }
 
-  plan = Plan.new(paper, job.items(orders, photos))
+  plan = Plan.new(paper, job.items(orders, photos), job.batch_names(orders))
   summary = Report.of(plan)
   prove every index, page in summary.sheets {
     rules.keeps_seal(page, orders, photos)

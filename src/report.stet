@@ -21,6 +21,7 @@ Report is Json
 
 pub data SheetReport {
   number: Int,
+  batch: Text?,
   sealed_for: Text?,  // the order whose envelope the sheet goes in, or none for a shared sheet
   missing: Int?,      // how many of that order's prints are held back, if any are
   waste: Waste,
@@ -184,6 +185,7 @@ fn describe_sheet(plan: Plan, index: Size, held_counts: Map<Text, Int>) -> Sheet
   held = if sealed_for is some(order) { held_counts.get(order) else 0 } else { 0 }
   SheetReport {
     number: index + 1,
+    batch: plan.sheets[index].batch,
     sealed_for,
     missing: if held > 0 { held } else { none },
     waste: waste_of(plan.sheets[index..index + 1], plan.paper, plan.items),

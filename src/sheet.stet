@@ -2,6 +2,7 @@
 // `are_sound` is proved to accept none that break a rule.
 import ./job { Item }
 import ./measure { Margin, PrintSize }
+import ./name { Name }
 import ./paper { Paper }
 
 // One print. `x` and `y` run from the sheet's top left corner to that of the area that it covers.
@@ -9,7 +10,7 @@ import ./paper { Paper }
 pub data Placement { item: Size, x: Margin, y: Margin, is_turned: Bool }
 
 // The prints are in reading order.
-pub data Sheet { prints: List<Placement> }
+pub data Sheet { batch: Name? = none, prints: List<Placement> }
 
 // The width and the height of the area that a print covers.
 pub fn Placement.footprint(self, items: [Item]) -> PrintSize {

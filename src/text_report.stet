@@ -22,9 +22,10 @@ pub fn render(report: Report) -> Text {
 }
 
 fn sheet_section(sheet: SheetReport, unit: Str) -> Text {
+  batch = if sheet.batch is some(name) { ", batch {name}" } else { "" }
   owner = if sheet.sealed_for is some(order) { "SEALED for order {order}" } else { "shared" }
   warning = if sheet.missing is some(count) { ", INCOMPLETE ({count} held back)" } else { "" }
-  "Sheet {sheet.number}, {owner}{warning}, waste {waste(sheet.waste, unit)}\n" + columns(
+  "Sheet {sheet.number}{batch}, {owner}{warning}, waste {waste(sheet.waste, unit)}\n" + columns(
     ["order", "family", "photo", "size", "x", "y", "rotation", "crop"],
     sheet.prints.map(print => print_row(print)),
   )

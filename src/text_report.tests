@@ -44,6 +44,7 @@ test "every held print is listed with its own quantity and reason, in the paper'
 test "all of a report can be read back from its text" (generated: Report) {
   var report = copy generated
   for at, edit sheet in report.sheets {
+    sheet.batch = sheet.batch.map(_ => "Class {at}")
     sheet.sealed_for = sheet.sealed_for.map(_ => "S {at}")
     for index, edit print in sheet.prints {
       (print.order, print.family, print.photo) = ("A{index}", "de Núñez {index}", "p-{at}-{index}")
@@ -95,14 +96,25 @@ fn read_report(text: Str) -> Report {
 
 fn read_sheet(lines: [Str], unit: Str) -> SheetReport {
   title = blanks(lines[0], "Sheet _, _, waste _ square {unit} (_%)")
-  (owner, warning) = title[1].cut_text(", ")
+  var labels = title[1].split_text(", ").map(label => "{label}")
+  batch = take_label(edit labels, "batch _")
+  owner = labels.remove(0)
+  missing = take_label(edit labels, "INCOMPLETE (_ held back)")
+  expect labels.is_empty()
   SheetReport {
     number: whole(title[0]),
+    batch,
     sealed_for: if owner == "shared" { none } else { blanks(owner, "SEALED for order _")[0] },
-    missing: warning.map(text => whole(blanks(text, "INCOMPLETE (_ held back)")[0])),
+    missing: missing.map(text => whole(text)),
     waste: read_waste(title[2], title[3]),
     prints: lines[2..].map(line => read_print(cells(line))),
   }
+}
+
+// If the first label has this form, removes it and returns what it has in place of the _.
+fn take_label(edit labels: List<Text>, form: Str) -> Text? {
+  if not (try labels.first()).starts_with(form.cut('_').0) { return none }
+  blanks(labels.remove(0), form)[0]
 }
 
 fn read_print(row: [Text]) -> PlacedPrint {
