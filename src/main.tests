@@ -448,7 +448,7 @@ test "batches come as the file first names them, each with its sealed orders fir
     in_batch("3b", order_of("1006", "Ford", false, [five_by_sevens("flo", 1)])),
   ]
 
-  with_job(two_up_paper, pupils, orders, () => {
+  with_job(each("{two_up_paper}", with_bins(two_up_paper, "0")), pupils, orders, () => {
     expect run_command("paper photos orders") == CommandResult {
       stdout: """
         Paper: 10.625 x 7.5 inches. Crops are in pixels.
@@ -477,4 +477,61 @@ test "batches come as the file first names them, each with its sealed orders fir
         """,
     }
   })
+}
+
+fn with_bins(paper: Str, bins: Str) -> Text { paper.replace("}", `, "bins": ` + bins + "}") }
+
+test "open orders that have a print placed take the bins, a round at a time" with scenarios {
+  orders = [
+    order_of("1001", "Ames", false, [five_by_sevens("ann", 1)]),
+    order_of("1002", "Berg", false, [prints_of("bo", "11", "14", 1)]),
+    order_of("1003", "Cole", true, [five_by_sevens("cy", 1)]),
+    order_of("1004", "Diaz", false, [five_by_sevens("di", 2)]),
+    order_of("1005", "Egan", false, [five_by_sevens("ed", 1)]),
+  ]
+
+  with_job(with_bins(two_up_paper, "2"), pupils, orders, () => {
+    expect run_command("paper photos orders") == CommandResult {
+      exit_code: 1,
+      stdout: """
+        Paper: 10.625 x 7.5 inches. Crops are in pixels.
+
+        Sheet 1, SEALED for order 1003, waste 44.69 square inches (56.1%)
+        order  family  photo  size   x     y     rotation  crop
+        1003   Cole    cy     5 x 7  0.25  0.25  0         4000 x 5600 at 0, 200
+
+        Sheet 2, shared, round 1, waste 9.69 square inches (12.2%)
+        order  family  bin  photo  size   x      y     rotation  crop
+        1001   Ames    1    ann    5 x 7  0.25   0.25  0         4000 x 5600 at 0, 200
+        1004   Diaz    2    di     5 x 7  5.375  0.25  0         4000 x 5600 at 0, 200
+
+        Sheet 3, shared, round 1, waste 44.69 square inches (56.1%)
+        order  family  bin  photo  size   x     y     rotation  crop
+        1004   Diaz    2    di     5 x 7  0.25  0.25  0         4000 x 5600 at 0, 200
+
+        Sheet 4, shared, round 2, waste 44.69 square inches (56.1%)
+        order  family  bin  photo  size   x     y     rotation  crop
+        1005   Egan    1    ed     5 x 7  0.25  0.25  0         4000 x 5600 at 0, 200
+
+        HELD BACK
+        order  family  photo  size     quantity  reason
+        1002   Berg    bo     11 x 14  1         the print doesn't fit between the paper's margins
+
+        Sheets: 4 (1 sealed)
+        Prints: 5 placed, 1 held back
+        Waste: 143.75 square inches (45.1%)
+
+        """,
+      stderr: "impose: 1 print is held back\n",
+    }
+  })
+}
+
+test "the bins are a whole number from 0 to 10,000" with scenarios {
+  (bins, message) = each(
+    ("2.5", "must be a whole number"),
+    ("-1", "must be 0 to 10000"),
+    ("10001", "must be 0 to 10000"),
+  )
+  expect_refusal("paper", with_bins(two_up_paper, bins), `paper: "bins": ` + message)
 }

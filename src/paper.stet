@@ -9,6 +9,7 @@ pub table Unit | inch: Length {
 }
 
 pub type Resolution = Int where 0 <= it <= 10_000  // pixels to the inch, whatever the unit
+pub type BinCount = Int where 0 <= it <= 10_000
 
 pub data Paper {
   unit: Unit,
@@ -18,6 +19,7 @@ pub data Paper {
   gap: Margin,                     // left blank between two prints
   safe_inset: Margin,              // from each edge of a print to its safe box
   min_resolution: Resolution = 0,  // a print below this is held back
+  bins: BinCount = 0,              // how many open orders can be sorted at once, or 0 for no bins
 }
   where 2 * edge_margin.units < min(width.units, height.units),
     "edge_margin leaves no room for prints"

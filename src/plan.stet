@@ -1,6 +1,6 @@
 // The whole plan: what becomes of each item, and the sheets that carry the prints.
 import ./crop { Crop }
-import ./grouping
+import ./grouping { Bin, Grouping }
 import ./imposition
 import ./job { Item }
 import ./name { Name }
@@ -15,13 +15,14 @@ pub table HoldReason | message: Str {
   low_resolution     | "the largest safe crop has too few pixels"
 }
 
-// `decisions` has an entry for each item. The rules are on the type, so no report can be given a
-// plan that breaks one.
+// `decisions` has an entry for each item, and `bins` for each order that takes one. The rules are
+// on the type, so no report can be given a plan that breaks one.
 pub type Plan {
   pub readonly paper: Paper,
   pub readonly items: List<Item>,
   pub readonly decisions: List<Decision>,
   pub readonly sheets: List<Sheet>,
+  pub readonly bins: Map<Text, Bin>,
 }
   claim @decisions.size == @items.size
   claim every index, item in @items { @decisions[index].is_right_for(item, @paper) }
@@ -66,9 +67,10 @@ pub fn Plan.new(paper: Paper, items: [Item], batch_names: [Name] = []) -> Plan {
     0
   })
 
-  sheets = imposition.propose(paper, items, copies, grouping.groups(items, copies, batch_names))
+  Grouping { groups, bins } = Grouping.of(items, copies, batch_names, paper.bins)
+  sheets = imposition.propose(paper, items, copies, groups)
   if not sheet.are_sound(sheets, paper, items, copies) { panic("the packer broke a rule") }
-  Plan { paper, items, decisions, sheets }
+  Plan { paper, items, decisions, sheets, bins }
 }
 
 fn decide(item: Item, paper: Paper) -> Decision {

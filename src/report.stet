@@ -24,6 +24,7 @@ pub data SheetReport {
   batch: Text?,
   sealed_for: Text?,  // the order whose envelope the sheet goes in, or none for a shared sheet
   missing: Int?,      // how many of that order's prints are held back, if any are
+  round: Int?,
   waste: Waste,
   prints: List<PlacedPrint>,
 }
@@ -32,6 +33,7 @@ pub data SheetReport {
 pub data PlacedPrint {
   order: Text,
   family: Text,
+  bin: Int?,
   photo: Text,
   width: Length,
   height: Length,
@@ -188,6 +190,7 @@ fn describe_sheet(plan: Plan, index: Size, held_counts: Map<Text, Int>) -> Sheet
     batch: plan.sheets[index].batch,
     sealed_for,
     missing: if held > 0 { held } else { none },
+    round: plan.sheets[index].round,
     waste: waste_of(plan.sheets[index..index + 1], plan.paper, plan.items),
     prints: prints.map(print => describe_print(plan, print)),
   }
@@ -201,6 +204,7 @@ fn describe_print(plan: Plan, print: Placement) -> PlacedPrint {
   PlacedPrint {
     order: item.order,
     family: item.family,
+    bin: plan.bins.get(item.order)?.number,
     photo: item.photo.id,
     width: item.size.width,
     height: item.size.height,

@@ -9,6 +9,7 @@ test "a print is reported with its place, rotation and crop" {
     PlacedPrint {
       order: "a",
       family: "a",
+      bin: none,
       photo: "a",
       width: 16,
       height: 10,

@@ -10,7 +10,7 @@ import ./paper { Paper }
 pub data Placement { item: Size, x: Margin, y: Margin, is_turned: Bool }
 
 // The prints are in reading order.
-pub data Sheet { batch: Name? = none, prints: List<Placement> }
+pub data Sheet { batch: Name? = none, round: Int? = none, prints: List<Placement> }
 
 // The width and the height of the area that a print covers.
 pub fn Placement.footprint(self, items: [Item]) -> PrintSize {

@@ -25,16 +25,20 @@ fn sheet_section(sheet: SheetReport, unit: Str) -> Text {
   batch = if sheet.batch is some(name) { ", batch {name}" } else { "" }
   owner = if sheet.sealed_for is some(order) { "SEALED for order {order}" } else { "shared" }
   warning = if sheet.missing is some(count) { ", INCOMPLETE ({count} held back)" } else { "" }
-  "Sheet {sheet.number}{batch}, {owner}{warning}, waste {waste(sheet.waste, unit)}\n" + columns(
-    ["order", "family", "photo", "size", "x", "y", "rotation", "crop"],
-    sheet.prints.map(print => print_row(print)),
-  )
+  round = if sheet.round is some(count) { ", round {count}" } else { "" }
+  has_bins = sheet.round is not none
+  var header: List<Text> = ["order", "family", "photo", "size", "x", "y", "rotation", "crop"]
+  if has_bins { header.insert(bin_column, "bin") }
+  "Sheet {sheet.number}{batch}, {owner}{warning}{round}, waste {waste(sheet.waste, unit)}\n"
+    + columns(header, sheet.prints.map(print => print_row(print, has_bins)))
 }
 
-fn print_row(print: PlacedPrint) -> List<Text> {
+const bin_column = 2  // after the family
+
+fn print_row(print: PlacedPrint, has_bins: Bool) -> List<Text> {
   crop = print.crop
   zoom = if print.zoomed { " (zoomed in)" } else { "" }
-  [
+  var row: List<Text> = [
     print.order,
     print.family,
     print.photo,
@@ -44,6 +48,9 @@ fn print_row(print: PlacedPrint) -> List<Text> {
     "{print.rotation}",
     "{size(crop.width, crop.height)} at {number(crop.x)}, {number(crop.y)}{zoom}",
   ]
+
+  if has_bins { row.insert(bin_column, or_dash(print.bin)) }
+  row
 }
 
 fn held_section(held: [HeldPrint]) -> Text {
@@ -67,6 +74,10 @@ fn held_row(print: HeldPrint) -> List<Text> {
 fn columns(take header: List<Text>, take rows: List<List<Text>>) -> Text {
   rows.insert(0, header)
   unicode.format_table(rows, [])
+}
+
+fn or_dash<T: Shown>(cell: T?) -> Text {
+  if cell is some(value) { "{value}" } else { "-" }
 }
 
 fn waste(wasted: Waste, unit: Str) -> Text {

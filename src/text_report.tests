@@ -40,7 +40,8 @@ test "every held print is listed with its own quantity and reason, in the paper'
     """
 }
 
-// The names are set apart, since a generated Text could hold what no Name can.
+// The names are set apart, since a generated Text could hold what no Name can. Only a round's
+// prints have bins.
 test "all of a report can be read back from its text" (generated: Report) {
   var report = copy generated
   for at, edit sheet in report.sheets {
@@ -48,6 +49,7 @@ test "all of a report can be read back from its text" (generated: Report) {
     sheet.sealed_for = sheet.sealed_for.map(_ => "S {at}")
     for index, edit print in sheet.prints {
       (print.order, print.family, print.photo) = ("A{index}", "de Núñez {index}", "p-{at}-{index}")
+      if sheet.round is none { print.bin = none }
     }
   }
 
@@ -100,14 +102,18 @@ fn read_sheet(lines: [Str], unit: Str) -> SheetReport {
   batch = take_label(edit labels, "batch _")
   owner = labels.remove(0)
   missing = take_label(edit labels, "INCOMPLETE (_ held back)")
+  round = take_label(edit labels, "round _")
   expect labels.is_empty()
+  has_bins = cells(lines[1])[2] == "bin"
+  expect has_bins == (round is not none)
   SheetReport {
     number: whole(title[0]),
     batch,
     sealed_for: if owner == "shared" { none } else { blanks(owner, "SEALED for order _")[0] },
     missing: missing.map(text => whole(text)),
+    round: round.map(text => whole(text)),
     waste: read_waste(title[2], title[3]),
-    prints: lines[2..].map(line => read_print(cells(line))),
+    prints: lines[2..].map(line => read_print(cells(line), has_bins)),
   }
 }
 
@@ -117,13 +123,15 @@ fn take_label(edit labels: List<Text>, form: Str) -> Text? {
   blanks(labels.remove(0), form)[0]
 }
 
-fn read_print(row: [Text]) -> PlacedPrint {
+fn read_print(take row: List<Text>, has_bins: Bool) -> PlacedPrint {
+  bin = if has_bins { whole_or_dash(row.remove(2)) } else { none }
   sides = blanks(row[3], "_ x _")
   crop =
     blanks(row[7].trim_suffix(" (zoomed in)"), "_ x _ at _, _").map(text => decimal<Pixels>(text))
   PlacedPrint {
     order: row[0],
     family: row[1],
+    bin,
     photo: row[2],
     width: decimal<Measure>(sides[0]),
     height: decimal<Measure>(sides[1]),
@@ -176,6 +184,10 @@ fn blanks(text: Str, form: Str) -> List<Text> {
 
   if not rest.is_empty() { panic("{text} isn't {form}") }
   found
+}
+
+fn whole_or_dash(text: Str) -> Int? {
+  if text == "-" { none } else { whole(text) }
 }
 
 fn whole(text: Str) -> Int { text.to_int() else panic("not a whole number: {text}") }
