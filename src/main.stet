@@ -1,4 +1,4 @@
-// impose [--json] PAPER PHOTOS ORDERS
+// impose [--json] [--packing-list] PAPER PHOTOS ORDERS
 //
 // Reads the three files, plans the sheets, and prints the plan.
 import cli
@@ -14,10 +14,11 @@ import ./text_report
 
 // Arranges ordered prints on photo paper. Exits with 1 if any print is held back.
 data Options {
-  paper: cli.File,   // JSON with the paper's size and the cutting margins
-  photos: cli.File,  // JSON with each photo's size and faces
-  orders: cli.File,  // JSON with each order's prints
-  json: Bool,        // print the plan as JSON, for another program
+  paper: cli.File,     // JSON with the paper's size and the cutting margins
+  photos: cli.File,    // JSON with each photo's size and faces
+  orders: cli.File,    // JSON with each order's prints
+  json: Bool,          // print the plan as JSON, for another program
+  packing_list: Bool,  // add each order's sheets and bin, for whoever fills the envelopes
 }
 
 Options is cli.Cli { paper as "PAPER", photos as "PHOTOS", orders as "ORDERS" }
@@ -55,8 +56,10 @@ spec fn are_loaded(options: Options, paper: Paper, photos: [Photo], orders: [Ord
 fn make_report(options: Options) -> Report {
   // The planner is given all that the three files say, and its report is passed on unchanged.
   claim if succeeds {
-    any planner.run(paper, photos, orders) returned summary {
-      summary == result and are_loaded(options, paper, photos, orders)
+    any planner.run(paper, photos, orders, with_list) returned summary {
+      summary == result
+        and are_loaded(options, paper, photos, orders)
+        and with_list == options.packing_list
     }
   }
 
@@ -65,7 +68,7 @@ fn make_report(options: Options) -> Report {
     load<Paper>(options.paper) failed _
       or load<List<Photo>>(options.photos) failed _
       or load<List<Order>>(options.orders) failed _
-      or any planner.run(paper, photos, orders) failed _ {
+      or any planner.run(paper, photos, orders, _) failed _ {
         are_loaded(options, paper, photos, orders)
       }
   }
@@ -73,7 +76,7 @@ fn make_report(options: Options) -> Report {
   paper = load<Paper>(options.paper)
   photos = load<List<Photo>>(options.photos)
   orders = load<List<Order>>(options.orders)
-  planner.run(paper, photos, orders) catch mistakes {
+  planner.run(paper, photos, orders, options.packing_list) catch mistakes {
     fail BadInput { messages: mistakes.all.map(mistake => mistake.message()) }
   }
 }

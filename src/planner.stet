@@ -1,6 +1,7 @@
 // The whole job, from what the three files say to the report.
 import ./crop
 import ./job { Order, Product }
+import ./packing_list
 import ./paper { Paper }
 import ./photo { Photo }
 import ./plan { Plan }
@@ -8,7 +9,8 @@ import ./report { PlacedPrint, Report, SheetReport }
 import ./rules
 import ./sheet { Placement, Sheet }
 
-pub fn run(paper: Paper, photos: [Photo], orders: [Order]) -> Report fails job.Mistakes {
+pub fn run(paper: Paper, photos: [Photo], orders: [Order], with_packing_list: Bool) -> Report
+    fails job.Mistakes {
   claim succeeds == job.is_valid(orders, photos)
   claim if succeeds {
     (result.unit, result.sheet_width, result.sheet_height)
@@ -43,7 +45,7 @@ pub fn run(paper: Paper, photos: [Photo], orders: [Order]) -> Report fails job.M
   }
 
   plan = Plan.new(paper, job.items(orders, photos), job.batch_names(orders))
-  summary = Report.of(plan)
+  var summary = Report.of(plan)
   prove every index, page in summary.sheets {
     rules.keeps_seal(page, orders, photos)
       and rules.keeps_distances(page, paper)
@@ -55,6 +57,10 @@ pub fn run(paper: Paper, photos: [Photo], orders: [Order]) -> Report fails job.M
   prove every product: Product { rules.is_accounted_for(product, summary, orders) } by {
     placed_are_counted(product, summary.sheets, plan.sheets, plan)
     held_are_counted(product, summary, plan)
+  }
+
+  if with_packing_list {
+    summary.packing_list = packing_list.rows(orders, summary.sheets, summary.held_back)
   }
 
   summary

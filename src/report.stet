@@ -14,6 +14,7 @@ pub data Report {
   sheet_height: Measure,
   sheets: List<SheetReport>,
   held_back: List<HeldPrint>,
+  packing_list: List<PackingRow>? = none,  // only if it's asked for
   totals: Totals,
 }
 
@@ -52,6 +53,19 @@ pub data HeldPrint {
   height: Length,
   quantity: Int,
   reason: HoldReason,
+}
+
+// One order, for whoever fills its envelope. `placed` and `held` count copies.
+pub data PackingRow {
+  batch: Text?,
+  order: Text,
+  family: Text,
+  sealed: Bool,
+  round: Int?,
+  bin: Int?,
+  placed: Int,
+  held: Int,
+  sheets: List<Int>,
 }
 
 pub data Totals { sheets: Int, sealed_sheets: Int, prints: Int, held_back: Int, waste: Waste }
@@ -237,7 +251,7 @@ fn held_prints(plan: Plan) -> List<HeldPrint> {
 }
 
 // How many prints each order has held back, counting copies.
-fn count_by_order(held_back: [HeldPrint]) -> Map<Text, Int> {
+pub fn count_by_order(held_back: [HeldPrint]) -> Map<Text, Int> {
   claim every order: Text { (result.get(order) else 0) == held_for(order, held_back) }
 
   var counts = Map<Text, Int>()

@@ -1,6 +1,6 @@
 // A report as tables for a person to read.
 import unicode
-import ./report { HeldPrint, PlacedPrint, Report, SheetReport, Waste }
+import ./report { HeldPrint, PackingRow, PlacedPrint, Report, SheetReport, Waste }
 
 pub fn render(report: Report) -> Text {
   unit = report.unit.name
@@ -10,6 +10,9 @@ pub fn render(report: Report) -> Text {
 
   for sheet in report.sheets { sections.push(sheet_section(sheet, unit)) }
   if not report.held_back.is_empty() { sections.push(held_section(report.held_back)) }
+  if report.packing_list is some(rows) and not rows.is_empty() {
+    sections.push(packing_section(rows))
+  }
 
   totals = report.totals
   sections.push("""
@@ -69,6 +72,39 @@ fn held_row(print: HeldPrint) -> List<Text> {
     "{print.quantity}",
     print.reason.message,
   ]
+}
+
+fn packing_section(rows: [PackingRow]) -> Text {
+  "PACKING LIST\n" + columns(
+    ["batch", "order", "family", "sealed", "round", "bin", "placed", "held", "sheets"],
+    rows.map(row => packing_row(row)),
+  )
+}
+
+fn packing_row(row: PackingRow) -> List<Text> {
+  [
+    or_dash(row.batch),
+    row.order,
+    row.family,
+    if row.sealed { "yes" } else { "no" },
+    or_dash(row.round),
+    or_dash(row.bin),
+    "{row.placed}",
+    "{row.held}",
+    if row.sheets.is_empty() { "-" } else { ranges(row.sheets) },
+  ]
+}
+
+// Joins each run of consecutive numbers, as in "1-2, 5, 7-9".
+fn ranges(numbers: [Int]) -> Text {
+  var runs = List<Text>(), start = 0
+  for at, last in numbers {
+    if numbers.get(at + 1) is some(next) and next == i128(last) + 1 { continue }
+    runs.push(if at == start { "{last}" } else { "{numbers[start]}-{last}" })
+    start = at + 1
+  }
+
+  runs.join(", ")
 }
 
 fn columns(take header: List<Text>, take rows: List<List<Text>>) -> Text {

@@ -57,8 +57,20 @@ test "all of a report can be read back from its text" (generated: Report) {
     (line.order, line.family, line.photo) = ("B{index}", "李 {index}", "q-{index}")
   }
 
-  expect read_report(render(report)) == report
+  if edit report.packing_list is some(rows) {
+    for index, edit row in rows {
+      (row.batch, row.order, row.family) = (row.batch.map(_ => "3 B"), "C{index}", "O'Neil {index}")
+    }
+  }
+
+  // A packing list with no rows is left out.
+  text = render(report)
+  if report.packing_list is some([]) { report.packing_list = none }
+  expect read_report(text) == report
 }
+
+expect ranges([1, 2, 5, 7, 8, 9]) == "1-2, 5, 7-9"
+expect ranges([4]) == "4" and ranges([1, 3]) == "1, 3"
 
 // What follows reads the text as a technician would. It uses none of the writer's code or words.
 fn read_report(text: Str) -> Report {
@@ -67,9 +79,12 @@ fn read_report(text: Str) -> Report {
   unit = Unit.from_name(paper[2]) else panic("not a unit: {paper[2]}")
 
   var sheets = List<SheetReport>(), held_back = List<HeldPrint>()
+  var packing_list: List<PackingRow>? = none
   for lines in sections[1..sections.size - 1] {
     if lines[0] == "HELD BACK" {
       held_back.append(lines[2..].map(line => read_held(cells(line))))
+    } else if lines[0] == "PACKING LIST" {
+      packing_list = lines[2..].map(line => read_packing_row(cells(line)))
     } else {
       sheets.push(read_sheet(lines, paper[2]))
     }
@@ -86,6 +101,7 @@ fn read_report(text: Str) -> Report {
     sheet_height: decimal<Measure>(paper[1]),
     sheets,
     held_back,
+    packing_list,
     totals: Totals {
       sheets: whole(totals[0]),
       sealed_sheets: whole(totals[1]),
@@ -159,6 +175,36 @@ fn read_held(row: [Text]) -> HeldPrint {
       else => panic("not a reason: {row[5]}")
     },
   }
+}
+
+fn read_packing_row(row: [Text]) -> PackingRow {
+  PackingRow {
+    batch: if row[0] == "-" { none } else { row[0] },
+    order: row[1],
+    family: row[2],
+    sealed: match row[3] {
+      "yes" => true
+      "no" => false
+      else => panic("not yes or no: {row[3]}")
+    },
+    round: whole_or_dash(row[4]),
+    bin: whole_or_dash(row[5]),
+    placed: whole(row[6]),
+    held: whole(row[7]),
+    sheets: if row[8] == "-" {
+      []
+    } else {
+      row[8].split_text(", ").list().flat_map(run => read_run(run))
+    },
+  }
+}
+
+// A generated number may be negative, so the first character never joins two.
+fn read_run(run: Str) -> List<Int> {
+  dash = run[1..].find('-') else return [whole(run)]
+  var numbers = List<Int>()
+  for next in whole(run[..dash + 1])..=whole(run[dash + 2..]) { numbers.push(next) }
+  numbers
 }
 
 fn read_waste(area: Str, percent: Str) -> Waste {
