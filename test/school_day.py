@@ -66,15 +66,16 @@ def near_an_edge(rng, room):
     return rng.choice([rng.randint(0, 150), rng.randint(0, room), room - rng.randint(0, 150)])
 
 
-def run(photos, orders, floor):
+def run(photos, orders, floor, bins=0, flags=()):
     paper = dict(unit="inches", width=WIDTH, height=HEIGHT, edge_margin=float(MARGIN),
-                 gap=float(GAP), safe_inset=float(INSET), min_resolution=floor)
+                 gap=float(GAP), safe_inset=float(INSET), min_resolution=floor, bins=bins)
     files = dict(paper=paper, photos=list(photos.values()), orders=list(orders.values()))
     for name, contents in files.items():
         with open(name, "w") as file:
             json.dump(contents, file)
-    done = subprocess.run([os.environ["PROGRAM"], "--json", *files], capture_output=True)
-    assert done.returncode == 1, done.stderr
+    done = subprocess.run([os.environ["PROGRAM"], "--json", *flags, *files], capture_output=True)
+    is_short = any(held_copies(order, photos, floor) for order in orders.values())
+    assert done.returncode == (1 if is_short else 0), done.stderr
     return done.stdout
 
 
@@ -103,6 +104,15 @@ def reason_to_hold(line, photo, floor):
     if not largest:
         return "no_safe_crop"
     return "low_resolution" if largest < floor else None
+
+
+def ordered_copies(order):
+    return sum(line["quantity"] for line in order["prints"])
+
+
+def held_copies(order, photos, floor):
+    held = [line for line in order["prints"] if reason_to_hold(line, photos[line["photo"]], floor)]
+    return sum(line["quantity"] for line in held)
 
 
 def check_crop(placed, photo, floor):
@@ -145,7 +155,7 @@ def check_envelopes(sheets, orders):
     filled = Counter(sheet.get("sealed_for") for sheet in sheets for _ in sheet["prints"])
     for sheet in sheets:
         order = orders.get(sheet.get("sealed_for"))
-        short_by = order and sum(line["quantity"] for line in order["prints"]) - filled[order["id"]]
+        short_by = order and ordered_copies(order) - filled[order["id"]]
         assert sheet.get("missing") == (short_by or None), (sheet["number"], short_by)
     assert any("missing" in sheet for sheet in sheets), "no envelope was short"
 
@@ -158,9 +168,9 @@ def count(lines):
     return +totals
 
 
-def check_job(photos, orders, floor=0):
-    output = run(photos, orders, floor)
-    assert run(photos, orders, floor) == output, "the same job got two plans"
+def check_job(photos, orders, floor=0, bins=0):
+    output = run(photos, orders, floor, bins)
+    assert run(photos, orders, floor, bins) == output, "the same job got two plans"
     plan = json.loads(output, parse_float=Fraction)
     for sheet in plan["sheets"]:
         check_sheet(sheet, photos, orders, floor)
@@ -185,7 +195,76 @@ def check_job(photos, orders, floor=0):
     return plan
 
 
+def in_classes(rng, photos, orders, classes):
+    """The classes are mixed up in the file, and aren't first named in the order of their names."""
+    return photos, {n: dict(orders[n], batch=f"class {rng.randrange(classes)}") for n in orders}
+
+
+def by_batch(orders):
+    names = dict.fromkeys(order.get("batch") for order in orders.values())
+    return [[order for order in orders.values() if order.get("batch") == name] for name in names]
+
+
+def expected_groups(photos, orders, floor, bins):
+    """Yields the orders that are laid out together, and their round if they have one."""
+    rounds = 0
+    for batch in by_batch(orders):
+        printing = [o for o in batch if held_copies(o, photos, floor) < ordered_copies(o)]
+        yield from (([order], None) for order in printing if order["sealed"])
+        waiting = [order for order in printing if not order["sealed"]]
+        while waiting and bins:
+            rounds += 1
+            yield waiting[:bins], rounds
+            waiting = waiting[bins:]
+        if waiting:
+            yield waiting, None
+
+
+def without_none(fields):
+    return {name: value for name, value in fields.items() if value is not None}
+
+
+def check_sorting(photos, orders, floor=0, bins=0):
+    """Plans each group as a job of its own, with no batch or bins, and labels its sheets here."""
+    plan = check_job(photos, orders, floor, bins)
+    sheets, places = [], {}
+    for group, round_number in expected_groups(photos, orders, floor, bins):
+        if round_number:
+            places |= {o["id"]: dict(round=round_number, bin=n) for n, o in enumerate(group, 1)}
+        alone = {order["id"]: without_none(dict(order, batch=None)) for order in group}
+        pictured = {line["photo"]: photos[line["photo"]] for o in group for line in o["prints"]}
+        for sheet in json.loads(run(pictured, alone, floor), parse_float=Fraction)["sheets"]:
+            if round_number:
+                sheet["prints"] = [dict(p, bin=places[p["order"]]["bin"]) for p in sheet["prints"]]
+            labels = dict(number=len(sheets) + 1, batch=group[0].get("batch"), round=round_number)
+            sheets.append(sheet | without_none(labels))
+    assert plan["sheets"] == sheets
+
+    rows = []
+    carried = [{placed["order"] for placed in sheet["prints"]} for sheet in sheets]
+    for order in filter(ordered_copies, sum(by_batch(orders), [])):
+        held = held_copies(order, photos, floor)
+        rows.append(without_none(dict(
+            batch=order.get("batch"), order=order["id"], family=order["family"],
+            sealed=order["sealed"], placed=ordered_copies(order) - held, held=held,
+            sheets=[number for number, ids in enumerate(carried, 1) if order["id"] in ids],
+            **places.get(order["id"], {}),
+        )))
+    listed = json.loads(run(photos, orders, floor, bins, ["--packing-list"]), parse_float=Fraction)
+    assert listed == dict(plan, packing_list=rows)
+
+    unsorted = {n: without_none(dict(orders[n], batch=None)) for n in orders}
+    plain = json.loads(run(photos, unsorted, floor), parse_float=Fraction)
+    assert plan["held_back"] == plain["held_back"]
+
+
 school_day = check_job(*make_job(random.Random(1)))
 assert school_day["totals"]["sheets"] <= 1902, "the packing got worse"
 check_job(*make_untidy_job(random.Random(2)))
 check_job(*make_untidy_job(random.Random(2)), floor=400)
+
+check_sorting(*in_classes(random.Random(3), *make_job(random.Random(1)), classes=20), bins=24)
+check_sorting(*make_untidy_job(random.Random(2)), bins=7)
+for bin_count in [0, 1, 3]:
+    untidy = in_classes(random.Random(4), *make_untidy_job(random.Random(2)), classes=30)
+    check_sorting(*untidy, floor=400, bins=bin_count)
