@@ -6,6 +6,7 @@ import ./job { Item }
 import ./name { Name }
 import ./paper { Paper }
 import ./sheet { Sheet }
+import ./sorting
 
 pub type Decision = print(Crop) | hold(HoldReason)
 
@@ -35,6 +36,7 @@ pub type Plan {
       and page.keeps_gaps(@paper, @items)
       and page.keeps_seal(@items)
   }
+  claim sorting.keeps_batches(@sheets, @items)
 
 spec fn Decision.is_right_for(self, item: Item, paper: Paper) -> Bool {
   match self {
@@ -70,6 +72,7 @@ pub fn Plan.new(paper: Paper, items: [Item], batch_names: [Name] = []) -> Plan {
   Grouping { groups, bins } = Grouping.of(items, copies, batch_names, paper.bins)
   sheets = imposition.propose(paper, items, copies, groups)
   if not sheet.are_sound(sheets, paper, items, copies) { panic("the packer broke a rule") }
+  if not sorting.are_batches_sound(sheets, items) { panic("the batches are mixed") }
   Plan { paper, items, decisions, sheets, bins }
 }
 

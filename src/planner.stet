@@ -44,10 +44,16 @@ pub fn run(paper: Paper, photos: [Photo], orders: [Order], with_packing_list: Bo
     every page in result.sheets { page.tells_missing(result.held_back) }
   }
 
+  claim if succeeds {
+    rules.keeps_batches_together(result.sheets)
+      and every page in result.sheets { rules.keeps_batch(page, orders) }
+  }
+
   plan = Plan.new(paper, job.items(orders, photos), job.batch_names(orders))
   var summary = Report.of(plan)
   prove every index, page in summary.sheets {
     rules.keeps_seal(page, orders, photos)
+      and rules.keeps_batch(page, orders)
       and rules.keeps_distances(page, paper)
       and every print in page.prints { rules.is_cropped_safely(print, paper, photos) }
   } by {
@@ -76,6 +82,7 @@ proof fn sheet_keeps_rules(
   require job.is_valid(orders, photos), every item in plan.items { item.comes_from(orders, photos) }
   require 0 <= index < plan.sheets.size, page.describes(plan.sheets[index], plan)
   claim rules.keeps_seal(page, orders, photos)
+  claim rules.keeps_batch(page, orders)
   claim rules.keeps_distances(page, plan.paper)
   claim every at, print in page.prints { rules.is_cropped_safely(print, plan.paper, photos) } by {
     print_is_cropped_safely(print, plan.sheets[index].prints[at], plan, photos)

@@ -95,7 +95,8 @@ spec fn lists_held(lines: [HeldPrint], items: [Item], decisions: [Decision]) -> 
 
 // A sheet is labeled for an envelope just when it has a sealed order's print.
 pub spec fn SheetReport.describes(self, page: Sheet, plan: Plan) -> Bool {
-  @prints.size == page.prints.size
+  @batch == page.batch
+    and @prints.size == page.prints.size
     and every at, print in page.prints { @prints[at].describes(print, plan) }
     and every print in page.prints {
       if plan.items.get(print.item) is some(item) and item.is_sealed { @sealed_for == item.order }

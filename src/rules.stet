@@ -109,3 +109,21 @@ spec fn right(print: PlacedPrint) -> Int {
 spec fn bottom(print: PlacedPrint) -> Int {
   print.y.units + if print.rotation == 90 { print.width.units } else { print.height.units }
 }
+
+// Rule 9. A sheet names the batch of every order on it, so it can't carry two.
+pub spec fn keeps_batch(page: SheetReport, orders: [Order]) -> Bool {
+  every print in page.prints {
+    any order in orders { order.id == print.order and order.batch == page.batch }
+  }
+}
+
+// Rule 9. Between two sheets of a batch, there are only that batch's.
+pub spec fn keeps_batches_together(sheets: [SheetReport]) -> Bool {
+  every last, page in sheets {
+    every first in 0..last {
+      if page.batch is not none and sheets[first].batch == page.batch {
+        every between in first..last { sheets[between].batch == page.batch }
+      }
+    }
+  }
+}
