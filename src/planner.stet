@@ -8,6 +8,7 @@ import ./plan { Plan }
 import ./report { PlacedPrint, Report, SheetReport }
 import ./rules
 import ./sheet { Placement, Sheet }
+import ./sorting
 
 pub fn run(paper: Paper, photos: [Photo], orders: [Order], with_packing_list: Bool) -> Report
     fails job.Mistakes {
@@ -49,11 +50,17 @@ pub fn run(paper: Paper, photos: [Photo], orders: [Order], with_packing_list: Bo
       and every page in result.sheets { rules.keeps_batch(page, orders) }
   }
 
+  claim if succeeds {
+    rules.keeps_bins_private(result.sheets)
+      and every page in result.sheets { rules.has_bins(page, orders, paper) }
+  }
+
   plan = Plan.new(paper, job.items(orders, photos), job.batch_names(orders))
   var summary = Report.of(plan)
   prove every index, page in summary.sheets {
     rules.keeps_seal(page, orders, photos)
       and rules.keeps_batch(page, orders)
+      and rules.has_bins(page, orders, paper)
       and rules.keeps_distances(page, paper)
       and every print in page.prints { rules.is_cropped_safely(print, paper, photos) }
   } by {
@@ -65,6 +72,7 @@ pub fn run(paper: Paper, photos: [Photo], orders: [Order], with_packing_list: Bo
     held_are_counted(product, summary, plan)
   }
 
+  proof bins_are_private(summary, plan)
   if with_packing_list {
     summary.packing_list = packing_list.rows(orders, summary.sheets, summary.held_back)
   }
@@ -83,10 +91,27 @@ proof fn sheet_keeps_rules(
   require 0 <= index < plan.sheets.size, page.describes(plan.sheets[index], plan)
   claim rules.keeps_seal(page, orders, photos)
   claim rules.keeps_batch(page, orders)
+  claim rules.has_bins(page, orders, plan.paper)
   claim rules.keeps_distances(page, plan.paper)
   claim every at, print in page.prints { rules.is_cropped_safely(print, plan.paper, photos) } by {
     print_is_cropped_safely(print, plan.sheets[index].prints[at], plan, photos)
   }
+}
+
+// An order's first and last sheets are in one round, so those between them are too.
+proof fn bins_are_private(summary: Report, plan: Plan) {
+  require summary.describes(plan)
+  claim rules.keeps_bins_private(summary.sheets)
+
+  pages = summary.sheets
+  prove every page in pages {
+    every print in page.prints {
+      print.bin == plan.bins.get(print.order)?.number
+        and page.round == plan.bins.get(print.order)?.round
+    }
+  }
+
+  prove sorting.are_consecutive(pages.map(page => page.round))
 }
 
 proof fn print_is_cropped_safely(

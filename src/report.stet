@@ -95,7 +95,7 @@ spec fn lists_held(lines: [HeldPrint], items: [Item], decisions: [Decision]) -> 
 
 // A sheet is labeled for an envelope just when it has a sealed order's print.
 pub spec fn SheetReport.describes(self, page: Sheet, plan: Plan) -> Bool {
-  @batch == page.batch
+  (@batch, @round) == (page.batch, page.round)
     and @prints.size == page.prints.size
     and every at, print in page.prints { @prints[at].describes(print, plan) }
     and every print in page.prints {
@@ -110,6 +110,7 @@ pub spec fn PlacedPrint.describes(self, print: Placement, plan: Plan) -> Bool {
     and plan.decisions[print.item] is :print(chosen)
     and (@order, @family, @photo) == (item.order, item.family, item.photo.id)
     and (@width, @height) == (item.size.width, item.size.height)
+    and @bin == plan.bins.get(item.order)?.number
     and (@x, @y) == (print.x, print.y)
     and @rotation == (if print.is_turned { 90 } else { 0 })
     and @crop.rounds(chosen, item.size)

@@ -127,3 +127,40 @@ pub spec fn keeps_batches_together(sheets: [SheetReport]) -> Bool {
     }
   }
 }
+
+// Rule 10. With bins, an open order's print is in a round, and goes to a bin that exists. No other
+// print has either.
+pub spec fn has_bins(page: SheetReport, orders: [Order], paper: Paper) -> Bool {
+  every print in page.prints {
+    any order in orders {
+      order.id == print.order
+        and if paper.bins > 0 and not order.sealed {
+          page.round is not none and print.bin is some(bin) and 1 <= bin <= paper.bins
+        } else {
+          page.round is none and print.bin is none
+        }
+    }
+  }
+}
+
+// Rule 10, as whoever sorts the prints sees it. Any two prints of an order go to the same bin, and
+// nobody else's go there in between. So a bin can be emptied into an envelope without a look.
+pub spec fn keeps_bins_private(sheets: [SheetReport]) -> Bool {
+  every last in 0..sheets.size {
+    every first in 0..=last {
+      every a in sheets[first].prints {
+        every b in sheets[last].prints {
+          if a.order == b.order {
+            a.bin == b.bin and every between in first..=last { leaves_bin_to(a, sheets[between]) }
+          }
+        }
+      }
+    }
+  }
+}
+
+pub spec fn leaves_bin_to(owner: PlacedPrint, page: SheetReport) -> Bool {
+  every print in page.prints {
+    if print.bin is not none and print.bin == owner.bin { print.order == owner.order }
+  }
+}

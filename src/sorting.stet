@@ -1,6 +1,8 @@
 // The rules for sorting a day's sheets. Like the packer, the grouping is only trusted to propose:
 // the checks here are proved to accept nothing that breaks a rule.
+import ./grouping { Bin }
 import ./job { Item }
+import ./paper { BinCount }
 import ./sheet { Sheet }
 
 // Each print is on a sheet of its own batch, and each batch's sheets are consecutive.
@@ -9,6 +11,34 @@ pub spec fn keeps_batches(sheets: [Sheet], items: [Item]) -> Bool {
     every print in page.prints {
       items.get(print.item) is some(item) and item.batch == page.batch
     }
+  }
+}
+
+// Each print is on a sheet of its bin's round, and each round's sheets are consecutive. No two
+// orders have one bin in the same round.
+pub spec fn keeps_bins(
+  sheets: [Sheet],
+  items: [Item],
+  bins: Map<Text, Bin>,
+  bin_count: Int,
+) -> Bool {
+  are_consecutive(sheets.map(page => page.round)) and are_unshared(bins) and every page in sheets {
+    every print in page.prints {
+      items.get(print.item) is some(item)
+        and if item.is_sealed or bin_count == 0 {
+          page.round is none and not bins.has(item.order)
+        } else {
+          bins.get(item.order) is some(bin)
+            and page.round == bin.round
+            and 1 <= bin.number <= bin_count
+        }
+    }
+  }
+}
+
+spec fn are_unshared(bins: Map<Text, Bin>) -> Bool {
+  every order, bin in bins {
+    every other, other_bin in bins { order == other or bin != other_bin }
   }
 }
 
@@ -30,6 +60,31 @@ pub fn are_batches_sound(sheets: [Sheet], items: [Item]) -> Bool {
 
   never_resumes(sheets.map(page => page.batch))
     and sheets.all(page => page.prints.all(print => items[print.item].batch == page.batch))
+}
+
+pub fn are_bins_sound(
+  sheets: [Sheet],
+  items: [Item],
+  bins: Map<Text, Bin>,
+  bin_count: BinCount,
+) -> Bool {
+  claim if result { keeps_bins(sheets, items, bins, bin_count) }
+
+  never_resumes(sheets.map(page => page.round))
+    and has_no_repeats(bins)
+    and sheets.all(page => page.prints.all(print => {
+      item = items[print.item]
+      needs_bin = bin_count > 0 and not item.is_sealed
+      bin = bins.get(item.order) else return not needs_bin and page.round is none
+      needs_bin and page.round == bin.round and 1 <= bin.number <= bin_count
+    }))
+}
+
+fn has_no_repeats(bins: Map<Text, Bin>) -> Bool {
+  claim if result { are_unshared(bins) }
+
+  owners = Map.of_pairs(bins.map((order, bin) => (bin, order)))
+  bins.all((order, bin) => owners.get(bin) == order)
 }
 
 // Whether no label comes back once it has been left.
