@@ -118,6 +118,12 @@ pub spec fn times_wanted(product: Product, found: [Item]) -> Int {
   found.sum(item => if item.is_for(product) { item.quantity } else { 0 })
 }
 
+pub spec fn Order.copies(self) -> Int { @prints.sum(line => line.quantity) }
+
+pub spec fn copies_wanted(order: Text, found: [Item]) -> Int {
+  found.sum(item => if item.order == order { item.quantity } else { 0 })
+}
+
 // The ids are valid, and either every order has a batch or none does.
 pub spec fn is_valid(orders: [Order], photos: [Photo]) -> Bool {
   has_valid_ids(orders, photos)
@@ -162,6 +168,12 @@ pub fn items(orders: [Order], photos: [Photo]) -> List<Item> {
     }
   } by {
     if succeeds { quantities_are_kept(product, result, orders) }
+  }
+
+  claim every at, order in orders {
+    if succeeds { copies_wanted(order.id, result) == order.copies() }
+  } by {
+    if succeeds { copies_are_kept(at, result, orders) }
   }
 
   // No sealed order goes ahead with a photo that isn't marked as its family's or as a class
@@ -297,4 +309,21 @@ proof fn requests_add_up(product: Product, orders: [Order]) {
   claim times_requested(product, requests(orders)) == times_ordered(product, orders)
 
   if orders.last() is some(last) { requests_add_up(product, orders[..orders.size - 1]) }
+}
+
+proof fn copies_are_kept(at: Int, found: [Item], orders: [Order]) {
+  require found.map(item => item.request()) == requests(orders)
+  require 0 <= at < orders.size, are_distinct(orders.map(order => order.id))
+  claim copies_wanted(orders[at].id, found) == orders[at].copies()
+
+  one_order_requests(orders[at].id, at, orders)
+}
+
+// Only the order at `at` has this id, and it may lie beyond these orders.
+proof fn one_order_requests(id: Text, at: Int, orders: [Order]) {
+  require 0 <= at, every index, order in orders { (order.id == id) == (index == at) }
+  claim requests(orders).sum(request => if request.order == id { request.line.quantity } else { 0 })
+    == if at < orders.size { orders[at].copies() } else { 0 }
+
+  if orders.size > 0 { one_order_requests(id, at, orders[..orders.size - 1]) }
 }

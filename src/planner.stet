@@ -1,11 +1,11 @@
 // The whole job, from what the three files say to the report.
 import ./crop
-import ./job { Order, Product }
+import ./job { Item, Order, Product }
 import ./packing_list
 import ./paper { Paper }
 import ./photo { Photo }
 import ./plan { Plan }
-import ./report { PlacedPrint, Report, SheetReport }
+import ./report { HeldPrint, PlacedPrint, Report, SheetReport }
 import ./rules
 import ./sheet { Placement, Sheet }
 import ./sorting
@@ -55,6 +55,12 @@ pub fn run(paper: Paper, photos: [Photo], orders: [Order], with_packing_list: Bo
       and every page in result.sheets { rules.has_bins(page, orders, paper) }
   }
 
+  claim if succeeds {
+    rules.are_numbered(result.sheets)
+      and with_packing_list == (result.packing_list is not none)
+      and if result.packing_list is some(rows) { rules.lists_orders(rows, result, orders) }
+  }
+
   plan = Plan.new(paper, job.items(orders, photos), job.batch_names(orders))
   var summary = Report.of(plan)
   prove every index, page in summary.sheets {
@@ -68,8 +74,14 @@ pub fn run(paper: Paper, photos: [Photo], orders: [Order], with_packing_list: Bo
   }
 
   prove every product: Product { rules.is_accounted_for(product, summary, orders) } by {
-    placed_are_counted(product, summary.sheets, plan.sheets, plan)
-    held_are_counted(product, summary, plan)
+    product_is_counted(product, summary, plan)
+  }
+
+  prove every order in orders {
+    rules.placed_for(order.id, summary.sheets) + report.held_for(order.id, summary.held_back)
+      == order.copies()
+  } by {
+    order_is_counted(order.id, summary, plan)
   }
 
   proof bins_are_private(summary, plan)
@@ -129,12 +141,52 @@ proof fn print_is_cropped_safely(
   }
 }
 
+proof fn product_is_counted(product: Product, summary: Report, plan: Plan) {
+  require summary.describes(plan)
+  claim rules.times_placed(product, summary.sheets) + rules.times_held(product, summary.held_back)
+    == job.times_wanted(product, plan.items)
+
+  all_are_counted(other => other == product, summary, plan)
+  prove rules.times_placed(product, summary.sheets)
+    == summary.sheets.sum(page => page.prints.count(print => placed_product(print) == product))
+}
+
+proof fn order_is_counted(order: Text, summary: Report, plan: Plan) {
+  require summary.describes(plan)
+  claim rules.placed_for(order, summary.sheets) + report.held_for(order, summary.held_back)
+    == job.copies_wanted(order, plan.items)
+
+  all_are_counted(product => product.order == order, summary, plan)
+}
+
+// `counts` picks the products to count, such as a single one or all of an order's.
+proof fn all_are_counted(counts: fn(Product) -> Bool, summary: Report, plan: Plan) {
+  require summary.describes(plan)
+  claim summary.sheets.sum(page => page.prints.count(print => counts(placed_product(print))))
+      + summary.held_back.sum(line => if counts(held_product(line)) { line.quantity } else { 0 })
+    == plan.items.sum(item => if counts(item_product(item)) { item.quantity } else { 0 })
+
+  placed_are_counted(counts, summary.sheets, plan.sheets, plan)
+  held_are_counted(counts, summary, plan)
+  prove plan.items.sum(item => if counts(item_product(item)) { item.quantity } else { 0 })
+    == range_list(0, plan.items.size).sum(index => if counts(item_product(plan.items[index])) {
+      plan.items[index].quantity
+    } else {
+      0
+    })
+}
+
 // Counting sheet by sheet gives the same as counting item by item, which is how a Plan's claim
 // does.
-proof fn placed_are_counted(product: Product, pages: [SheetReport], sheets: [Sheet], plan: Plan) {
+proof fn placed_are_counted(
+  counts: fn(Product) -> Bool,
+  pages: [SheetReport],
+  sheets: [Sheet],
+  plan: Plan,
+) {
   require pages.size == sheets.size, every at, page in pages { page.describes(sheets[at], plan) }
-  claim rules.times_placed(product, pages)
-    == range_list(0, plan.items.size).sum(index => if plan.items[index].is_for(product) {
+  claim pages.sum(page => page.prints.count(print => counts(placed_product(print))))
+    == range_list(0, plan.items.size).sum(index => if counts(item_product(plan.items[index])) {
       sheet.times_printed(sheets, index)
     } else {
       0
@@ -142,8 +194,8 @@ proof fn placed_are_counted(product: Product, pages: [SheetReport], sheets: [She
 
   if pages.size > 0 {
     last = pages.size - 1
-    placed_are_counted(product, pages[..last], sheets[..last], plan)
-    sheet_is_counted(product, pages[last].prints, sheets[last].prints, plan)
+    placed_are_counted(counts, pages[..last], sheets[..last], plan)
+    sheet_is_counted(counts, pages[last].prints, sheets[last].prints, plan)
     prove every index in 0..plan.items.size {
       sheet.times_printed(sheets, index)
         == sheet.times_printed(sheets[..last], index)
@@ -153,17 +205,15 @@ proof fn placed_are_counted(product: Product, pages: [SheetReport], sheets: [She
 }
 
 proof fn sheet_is_counted(
-  product: Product,
+  counts: fn(Product) -> Bool,
   prints: [PlacedPrint],
   places: [Placement],
   plan: Plan,
 ) {
   require prints.size == places.size,
     every at, place in places { prints[at].describes(place, plan) }
-  claim prints.count(
-    print => product.matches(print.order, print.family, print.photo, print.width, print.height)
-  )
-    == range_list(0, plan.items.size).sum(index => if plan.items[index].is_for(product) {
+  claim prints.count(print => counts(placed_product(print)))
+    == range_list(0, plan.items.size).sum(index => if counts(item_product(plan.items[index])) {
       places.count(place => place.item == index)
     } else {
       0
@@ -171,17 +221,17 @@ proof fn sheet_is_counted(
 
   if prints.size > 0 {
     last = prints.size - 1
-    sheet_is_counted(product, prints[..last], places[..last], plan)
+    sheet_is_counted(counts, prints[..last], places[..last], plan)
 
     sum_differs_at(
       range_list(0, plan.items.size),
       places[last].item,
-      index => if plan.items[index].is_for(product) {
+      index => if counts(item_product(plan.items[index])) {
         places.count(place => place.item == index)
       } else {
         0
       },
-      index => if plan.items[index].is_for(product) {
+      index => if counts(item_product(plan.items[index])) {
         places[..last].count(place => place.item == index)
       } else {
         0
@@ -190,21 +240,43 @@ proof fn sheet_is_counted(
   }
 }
 
-proof fn held_are_counted(product: Product, summary: Report, plan: Plan) {
+proof fn held_are_counted(counts: fn(Product) -> Bool, summary: Report, plan: Plan) {
   require summary.describes(plan)
-  claim rules.times_held(product, summary.held_back)
+  claim summary.held_back.sum(line => if counts(held_product(line)) { line.quantity } else { 0 })
     == range_list(0, plan.items.size)
-      .sum(index => if plan.items[index].is_for(product) and plan.decisions[index] is :hold(_) {
-        plan.items[index].quantity
-      } else {
-        0
-      })
+      .sum(
+        index => if counts(item_product(plan.items[index])) and plan.decisions[index] is :hold(_) {
+          plan.items[index].quantity
+        } else {
+          0
+        }
+      )
 
   held = range_list(0, plan.items.size).filter(index => plan.decisions.get(index) is some(:hold(_)))
-  prove rules.times_held(product, summary.held_back)
-    == held.sum(index => if plan.items[index].is_for(product) {
+  prove summary.held_back.sum(line => if counts(held_product(line)) { line.quantity } else { 0 })
+    == held.sum(index => if counts(item_product(plan.items[index])) {
       plan.items[index].quantity
     } else {
       0
     })
+}
+
+spec fn item_product(item: Item) -> Product {
+  Product {
+    order: item.order,
+    family: item.family,
+    photo: item.photo.id,
+    width: item.size.width,
+    height: item.size.height,
+  }
+}
+
+spec fn placed_product(print: PlacedPrint) -> Product {
+  PlacedPrint { order, family, photo, width, height, .. } = print
+  Product { order, family, photo, width, height }
+}
+
+spec fn held_product(line: HeldPrint) -> Product {
+  HeldPrint { order, family, photo, width, height, .. } = line
+  Product { order, family, photo, width, height }
 }

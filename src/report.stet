@@ -132,7 +132,7 @@ pub spec fn SheetReport.tells_missing(self, held_back: [HeldPrint]) -> Bool {
   if held > 0 { @missing is some(count) and count == held } else { @missing is none }
 }
 
-spec fn held_for(order: Text, held_back: [HeldPrint]) -> Int {
+pub spec fn held_for(order: Text, held_back: [HeldPrint]) -> Int {
   held_back.sum(line => if line.order == order { line.quantity } else { 0 })
 }
 

@@ -6,7 +6,7 @@ import ./job { Order, Product }
 import ./measure { PrintSize }
 import ./paper { Paper }
 import ./photo { Photo }
-import ./report { HeldPrint, PlacedPrint, Report, SheetReport }
+import ./report { HeldPrint, PackingRow, PlacedPrint, Report, SheetReport }
 
 // Rules 1, 6 and 7. The crop is the largest safe one and has enough pixels, and rounding it costs
 // no part of a face.
@@ -143,15 +143,17 @@ pub spec fn has_bins(page: SheetReport, orders: [Order], paper: Paper) -> Bool {
   }
 }
 
-// Rule 10, as whoever sorts the prints sees it. Any two prints of an order go to the same bin, and
-// nobody else's go there in between. So a bin can be emptied into an envelope without a look.
+// Rule 10, as whoever sorts the prints sees it. Any two prints of an order go to the same bin in
+// the same round, and nobody else's go there in between.
 pub spec fn keeps_bins_private(sheets: [SheetReport]) -> Bool {
   every last in 0..sheets.size {
     every first in 0..=last {
       every a in sheets[first].prints {
         every b in sheets[last].prints {
           if a.order == b.order {
-            a.bin == b.bin and every between in first..=last { leaves_bin_to(a, sheets[between]) }
+            a.bin == b.bin
+              and sheets[first].round == sheets[last].round
+              and every between in first..=last { leaves_bin_to(a, sheets[between]) }
           }
         }
       }
@@ -162,5 +164,50 @@ pub spec fn keeps_bins_private(sheets: [SheetReport]) -> Bool {
 pub spec fn leaves_bin_to(owner: PlacedPrint, page: SheetReport) -> Bool {
   every print in page.prints {
     if print.bin is not none and print.bin == owner.bin { print.order == owner.order }
+  }
+}
+
+// Rule 11. The packing list has one row for each order that asks for any prints, and no others.
+// Each row agrees with the rest of the report, and accounts for all that was ordered.
+pub spec fn lists_orders(rows: [PackingRow], summary: Report, orders: [Order]) -> Bool {
+  has_row_for_each(rows, orders) and every row in rows {
+    is_true_to(row, summary.sheets, summary.held_back) and every order in orders {
+      if order.id == row.order { row.placed + row.held == order.copies() }
+    }
+  }
+}
+
+pub spec fn has_row_for_each(rows: [PackingRow], orders: [Order]) -> Bool {
+  asking = orders.filter(order => order.copies() > 0)
+  is_permutation(
+    rows.map(row => (row.batch, row.order, row.family, row.sealed)),
+    asking.map(order => (order.batch, order.id, order.family, order.sealed)),
+  )
+}
+
+pub spec fn is_true_to(row: PackingRow, sheets: [SheetReport], held_back: [HeldPrint]) -> Bool {
+  row.sheets == sheets_of(row.order, sheets)
+    and row.placed == placed_for(row.order, sheets)
+    and row.held == report.held_for(row.order, held_back)
+    and (row.placed > 0 or (row.round is none and row.bin is none))
+    and (row.placed == 0 or is_sorted_to(row.order, row.round, row.bin, sheets))
+}
+
+// So a list of sheets in the report's order is rising, and has each once.
+pub spec fn are_numbered(sheets: [SheetReport]) -> Bool {
+  every index, page in sheets { page.number == index + 1 }
+}
+
+pub spec fn sheets_of(order: Text, sheets: [SheetReport]) -> [Int] {
+  sheets.filter(page => page.prints.any(print => print.order == order)).map(page => page.number)
+}
+
+pub spec fn placed_for(order: Text, sheets: [SheetReport]) -> Int {
+  sheets.sum(page => page.prints.count(print => print.order == order))
+}
+
+pub spec fn is_sorted_to(order: Text, round: Int?, bin: Int?, sheets: [SheetReport]) -> Bool {
+  any page in sheets {
+    page.round == round and any print in page.prints { print.order == order and print.bin == bin }
   }
 }
