@@ -8,7 +8,6 @@ import ./plan { Plan }
 import ./report { HeldPrint, PlacedPrint, Report, SheetReport }
 import ./rules
 import ./sheet { Placement, Sheet }
-import ./sorting
 
 pub fn run(paper: Paper, photos: [Photo], orders: [Order], with_packing_list: Bool) -> Report
     fails job.Mistakes {
@@ -115,15 +114,13 @@ proof fn bins_are_private(summary: Report, plan: Plan) {
   require summary.describes(plan)
   claim rules.keeps_bins_private(summary.sheets)
 
-  pages = summary.sheets
-  prove every page in pages {
+  // A print's bin and its sheet's round depend on its order alone.
+  prove every page in summary.sheets {
     every print in page.prints {
       print.bin == plan.bins.get(print.order)?.number
         and page.round == plan.bins.get(print.order)?.round
     }
   }
-
-  prove sorting.are_consecutive(pages.map(page => page.round))
 }
 
 proof fn print_is_cropped_safely(
@@ -168,12 +165,6 @@ proof fn all_are_counted(counts: fn(Product) -> Bool, summary: Report, plan: Pla
 
   placed_are_counted(counts, summary.sheets, plan.sheets, plan)
   held_are_counted(counts, summary, plan)
-  prove plan.items.sum(item => if counts(item_product(item)) { item.quantity } else { 0 })
-    == range_list(0, plan.items.size).sum(index => if counts(item_product(plan.items[index])) {
-      plan.items[index].quantity
-    } else {
-      0
-    })
 }
 
 // Counting sheet by sheet gives the same as counting item by item, which is how a Plan's claim

@@ -93,12 +93,6 @@ fn never_resumes<T: Key + Copy>(labels: [T?]) -> Bool {
 
   var seen = Set<T>()
   for at, label in labels {
-    invariant every earlier in 0..at {
-      if labels[earlier] is some(name) { seen.has(name) }
-    }
-
-    invariant are_consecutive(labels[..at])
-
     name = label else continue
     if seen.has(name) and labels[at - 1] != label { return false }
     seen.add(name)
