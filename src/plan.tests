@@ -159,3 +159,30 @@ test "any job gets a plan, with the right prints, its sheets in order and none b
   owners.dedup()
   expect owners == expected or owners == expected + ["shared"]
 }
+
+type Class = first | second | third
+type FewBins = Int where 0 <= it <= 3
+type FewSizes = List<(PrintSide, PrintSide)> where it.size <= 2
+data SmallOrder { class: Class, is_sealed: Bool, sizes: FewSizes }
+type SmallOrders = List<SmallOrder> where it.size <= 8
+
+// `Plan.new` would also panic if the grouping mixed batches or bins.
+test "any job gets a plan with batches and bins, and its rounds are numbered with no gap" (
+  orders: SmallOrders,
+  bins: FewBins,
+) {
+  var items = List<Item>()
+  for index, order in orders {
+    for (width, height) in order.sizes {
+      plain = item("{index}", width, height, 2)
+      items.push(Item { ..plain, batch: order.class.name, is_sealed: order.is_sealed })
+    }
+  }
+
+  plan = Plan.new(Paper { ..twelve_by_eighteen, bins }, items, ["third", "second", "first"])
+  expect plan.sheets.filter_map(page => page.batch).reversed().is_sorted()
+
+  var rounds = plan.sheets.filter_map(page => page.round)
+  rounds.dedup()
+  expect rounds == List.filled_by(rounds.size, index => index + 1)
+}
