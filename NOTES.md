@@ -46,6 +46,7 @@ None.
   order for a photo that isn't listed or that it may not have, or an order with no batch when
   another has one.
 - Ids, families and batches are compared exactly as they're written.
+- A `batch` of `null` is no batch. `bins` is written without a point, so `24.0` is refused.
 - An open order may ask for any photo, marked or not, since its prints are sorted by hand.
 - A line with a quantity of 0 prints nothing and isn't reported, but a mistake in it still
   refuses the job.

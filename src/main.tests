@@ -21,6 +21,18 @@ test "the example's plan is printed, and its held print gives exit code 1" with 
   })
 }
 
+const class_paper: Str = embed "../example/by_class/paper.json"
+const class_orders: Str = embed "../example/by_class/orders.json"
+const class_plan: Str = embed "../example/by_class/plan.txt"
+
+test "the example with batches, bins and a packing list is printed" with scenarios {
+  with_example(() => {
+    write_file("paper", class_paper)
+    write_file("orders", class_orders)
+    expect run_command("--packing-list paper photos orders").stdout == class_plan
+  })
+}
+
 test "--json prints the plan for another program" with scenarios {
   with_example(() => {
     write_file(
