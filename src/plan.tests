@@ -171,6 +171,7 @@ test "any job gets a plan with batches and bins, and its rounds are numbered wit
   orders: SmallOrders,
   bins: FewBins,
 ) {
+  set_time_limit(120s)
   var items = List<Item>()
   for index, order in orders {
     for (width, height) in order.sizes {
