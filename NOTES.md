@@ -1,7 +1,11 @@
 # Notes
 
 ## Open questions about the spec
-None.
+- Should a rush order be allowed to split its batch? The rush ticket puts every rush sheet first,
+  and rule 9 keeps each batch's sheets consecutive. They can clash when a batch prints both rush
+  orders and others. The ticket doesn't lift rule 9, so there the rule wins, and the whole batch
+  moves up (see "Rush sheets come first" below). With two or more such batches, some rush sheets
+  therefore come after ordinary ones. Giving the rush orders a batch of their own avoids that.
 
 ## Rules that must always hold
 1. No face is cut: every face on every print is inside the safe box.
@@ -20,6 +24,9 @@ None.
     there from its first sheet to its last.
 11. The packing list names exactly the sheets that carry an order's prints, and its `placed` and
     `held` are true and add up to what was ordered.
+12. A sheet marked rush carries only rush orders' prints, and every rush order's print is on such a
+    sheet.
+13. Making an order rush changes no crop, and nothing in what's held back.
 
 ## Other rules that a user would notice
 - An 8 x 10 is never made as a 10 x 8: a size is the picture's width and then its height, as
@@ -32,21 +39,27 @@ None.
   limits how far.
 - A crop sits in the middle of the positions that are safe. So it's centered if every position is,
   and otherwise shifts toward the faces.
-- Batches come in the order that the file first names them, even on an order that prints nothing.
-- Within a batch, or a job that has none, sealed orders come first, in the order of the file and
-  each on consecutive sheets. The shared sheets follow, and an open order may be spread over many
-  of them.
-- With bins, each batch's open orders go into rounds in the order of the file, `bins` at a time. An
+- Rush sheets come first, as far as rule 9 allows. Batches that print only rush orders lead, then
+  those that print both kinds, and then the rest. An order with nothing placed counts as neither.
+- Otherwise batches come in the order that the file first names them, even on an order that prints
+  nothing.
+- A batch, or a job that has none, is printed in two parts: its rush orders, and then the others.
+  The parts share no sheet and no round.
+- Within a part, sealed orders come first, in the order of the file and each on consecutive sheets.
+  The shared sheets follow, and an open order may be spread over many of them.
+- With bins, each part's open orders go into rounds in the order of the file, `bins` at a time. An
   order with nothing placed takes no bin. Rounds share no sheets, and are numbered through the plan.
-- Each round is laid out as if its orders were the whole job. Without bins, so is each batch.
-- The packing list has a row for each order that asks for a print, by batch and then in the order
-  of the file. The held list is in the order of the file, whatever the batches.
+- Each round is laid out as if its orders were the whole job. Without bins, so is each part.
+- The packing list has a row for each order that asks for a print, by batch as the file first names
+  them and then in the order of the file. The held list is in the order of the file, whatever the
+  batches. Rush moves no row of either.
 - One mistake refuses the whole job: an unknown field, a face outside its photo, a class picture
   with a `family` (ordered or not), a name that's blank or has control characters, a repeated id, an
   order for a photo that isn't listed or that it may not have, or an order with no batch when
   another has one.
 - Ids, families and batches are compared exactly as they're written.
-- A `batch` of `null` is no batch. `bins` is written without a point, so `24.0` is refused.
+- A `batch` of `null` is no batch, but a `rush` of `null` is refused. `bins` is written without a
+  point, so `24.0` is refused.
 - An open order may ask for any photo, marked or not, since its prints are sorted by hand.
 - A line with a quantity of 0 prints nothing and isn't reported, but a mistake in it still
   refuses the job.
