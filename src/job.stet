@@ -10,6 +10,7 @@ pub data Order {
   family: Name,
   batch: Name? = none,  // what it's delivered with, such as its class
   sealed: Bool,
+  rush: Bool = false,  // its sheets are printed first
   prints: List<OrderLine>,
 }
 
@@ -24,6 +25,7 @@ pub data Item {
   family: Name,
   batch: Name?,
   is_sealed: Bool,
+  is_rush: Bool,
   photo: Frozen<Photo>,
   size: PrintSize,
   quantity: Quantity,
@@ -80,6 +82,7 @@ spec fn Item.request(self) -> Request {
 pub spec fn Item.comes_from(self, orders: [Order], photos: [Photo]) -> Bool {
   photos.has(@photo.value) and any order in orders {
     (@order, @family, @batch, @is_sealed) == (order.id, order.family, order.batch, order.sealed)
+      and @is_rush == order.rush
       and order.may_have(@photo)
   }
 }
@@ -245,6 +248,7 @@ fn Order.items(self, photos_by_id: PhotosById, edit mistakes: List<Mistake>) -> 
     photos_by_id.get(item.photo.id) == item.photo
       and @may_have(item.photo)
       and (item.order, item.family, item.batch, item.is_sealed) == (@id, @family, @batch, @sealed)
+      and item.is_rush == @rush
   }
 
   var found = List<Item>()
@@ -270,6 +274,7 @@ fn Order.items(self, photos_by_id: PhotosById, edit mistakes: List<Mistake>) -> 
         family: @family,
         batch: @batch,
         is_sealed: @sealed,
+        is_rush: @rush,
         photo,
         size: PrintSize { width: line.width, height: line.height },
         quantity: line.quantity,

@@ -64,3 +64,9 @@ test "an item is in its order's batch" {
   order = Order { ..ames_order("1", false, ["ann", "bo"]), batch: "3B" }
   expect items([order], school_photos()).map(item => item.batch else "none") == ["3B", "3B"]
 }
+
+test "an item is rush just when its order is" {
+  hurried = Order { ..ames_order("1", each(true, false), ["ann", "class"]), rush: true }
+  found = items([hurried, ames_order("2", false, ["bo"])], school_photos())
+  expect found.map(item => item.is_rush) == [true, true, false]
+}

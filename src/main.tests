@@ -761,3 +761,26 @@ test "a packing list with no rows is in the JSON, but not in the text" with scen
     expect run_command("--packing-list paper photos orders") == run_command("paper photos orders")
   })
 }
+
+fn with_rush(value: Str, order: Str) -> Text {
+  order.replace(`"sealed"`, `"rush": ` + value + `, "sealed"`)
+}
+
+test "rush is true or false, and any other value refuses the job" with scenarios {
+  (value, message) = each(
+    (`"yes"`, "must be true or false"),
+    (`"true"`, "must be true or false"),
+    ("1", "must be true or false"),
+    ("0", "must be true or false"),
+    ("null", "is null"),
+  )
+  order = with_rush(value, order_of("1001", "Ames", false, []))
+  expect_refusal("orders", "[{order}]", `orders: "[0].rush": ` + message)
+}
+
+test "a rush of false is the same as none" with scenarios {
+  with_example(() => {
+    write_file("orders", with_rush("false", orders_json))
+    expect run_command("paper photos orders").stdout == example_plan
+  })
+}

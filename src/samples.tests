@@ -22,6 +22,7 @@ pub fn item(order: Name, width: Length, height: Length, quantity: Quantity) -> I
     family: order,
     batch: none,
     is_sealed: false,
+    is_rush: false,
     photo: Frozen.of(Photo { id: order, width: 4000, height: 6000, faces: [face] }),
     size: PrintSize { width, height },
     quantity,
