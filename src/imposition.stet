@@ -36,7 +36,7 @@ fn impose(paper: Paper, items: [Item], copies: [Int], group: Group) -> List<Shee
       }
 
       prints.sort_by(print => (print.y.units, print.x.units))
-      sheets.push(Sheet { batch: group.batch, round: group.round, prints })
+      sheets.push(Sheet { is_rush: group.is_rush, batch: group.batch, round: group.round, prints })
     }
   }
 

@@ -784,3 +784,228 @@ test "a rush of false is the same as none" with scenarios {
     expect run_command("paper photos orders").stdout == example_plan
   })
 }
+
+fn rushed(order: Str) -> Text { with_rush("true", order) }
+
+const rush_pupils: List<Text> = [
+  portrait(`"id": "ann", "family": "Ames"`),
+  portrait(`"id": "bo", "family": "Berg"`),
+  portrait(`"id": "cy", "family": "Cole"`),
+  portrait(`"id": "di", "family": "Dunn"`),
+  portrait(`"id": "ed", "family": "Eng"`),
+]
+
+test "an open rush order comes even before a sealed one, on a sheet of its own" with scenarios {
+  orders = [
+    order_of("1001", "Ames", true, [prints_of("ann", "8", "10", 1)]),
+    order_of("1002", "Berg", false, [five_by_sevens("bo", 2)]),
+    rushed(order_of("1003", "Cole", false, [five_by_sevens("cy", 2)])),
+  ]
+
+  with_job(paper_json, rush_pupils, orders, () => {
+    expect run_command("paper photos orders") == CommandResult {
+      stdout: """
+        Paper: 12 x 18 inches. Crops are in pixels.
+
+        Sheet 1, RUSH, shared, waste 146 square inches (67.6%)
+        order  family  photo  size   x      y     rotation  crop
+        1003   Cole    cy     5 x 7  0.25   0.25  0         4000 x 5600 at 0, 200
+        1003   Cole    cy     5 x 7  5.375  0.25  0         4000 x 5600 at 0, 200
+
+        Sheet 2, SEALED for order 1001, waste 136 square inches (63.0%)
+        order  family  photo  size    x     y     rotation  crop
+        1001   Ames    ann    8 x 10  0.25  0.25  0         4000 x 5000 at 0, 418.75
+
+        Sheet 3, shared, waste 146 square inches (67.6%)
+        order  family  photo  size   x      y     rotation  crop
+        1002   Berg    bo     5 x 7  0.25   0.25  0         4000 x 5600 at 0, 200
+        1002   Berg    bo     5 x 7  5.375  0.25  0         4000 x 5600 at 0, 200
+
+        Sheets: 3 (1 sealed)
+        Prints: 5 placed, 0 held back
+        Waste: 428 square inches (66.0%)
+
+        """,
+    }
+  })
+}
+
+test "the JSON marks just the rush sheets, whose sealed orders come first" with scenarios {
+  orders = [
+    with_rush("false", order_of("1001", "Ames", true, [prints_of("ann", "8", "10", 1)])),
+    rushed(order_of("1002", "Berg", false, [five_by_sevens("bo", 1)])),
+    rushed(order_of("1003", "Cole", true, [
+      prints_of("cy", "8", "10", 3),
+      prints_of("cy", "16", "20", 2),
+    ])),
+    rushed(order_of("1004", "Dunn", false, [five_by_sevens("di", 1)])),
+    order_of("1005", "Eng", false, [five_by_sevens("ed", 1)]),
+  ]
+
+  parts = [
+    `{"unit":"inches","sheet_width":12.00000,"sheet_height":18.00000,"sheets":[`,
+    `{"number":1,"rush":true,"sealed_for":"1003","missing":2,"waste":{"area":56.00,`,
+    `"percent":25.9},"prints":[`,
+    `{"order":"1003","family":"Cole","photo":"cy","width":8.00000,"height":10.00000,"x":0.25000,`,
+    `"y":0.25000,"rotation":90,`,
+    `"crop":{"x":0.000,"y":418.750,"width":4000.000,"height":5000.000},"zoomed":false},`,
+    `{"order":"1003","family":"Cole","photo":"cy","width":8.00000,"height":10.00000,"x":0.25000,`,
+    `"y":8.37500,"rotation":90,`,
+    `"crop":{"x":0.000,"y":418.750,"width":4000.000,"height":5000.000},"zoomed":false}]},`,
+    `{"number":2,"rush":true,"sealed_for":"1003","missing":2,"waste":{"area":136.00,`,
+    `"percent":63.0},"prints":[`,
+    `{"order":"1003","family":"Cole","photo":"cy","width":8.00000,"height":10.00000,"x":0.25000,`,
+    `"y":0.25000,"rotation":0,`,
+    `"crop":{"x":0.000,"y":418.750,"width":4000.000,"height":5000.000},"zoomed":false}]},`,
+    `{"number":3,"rush":true,"waste":{"area":146.00,"percent":67.6},"prints":[`,
+    `{"order":"1002","family":"Berg","photo":"bo","width":5.00000,"height":7.00000,"x":0.25000,`,
+    `"y":0.25000,"rotation":0,`,
+    `"crop":{"x":0.000,"y":200.000,"width":4000.000,"height":5600.000},"zoomed":false},`,
+    `{"order":"1004","family":"Dunn","photo":"di","width":5.00000,"height":7.00000,"x":5.37500,`,
+    `"y":0.25000,"rotation":0,`,
+    `"crop":{"x":0.000,"y":200.000,"width":4000.000,"height":5600.000},"zoomed":false}]},`,
+    `{"number":4,"sealed_for":"1001","waste":{"area":136.00,"percent":63.0},"prints":[`,
+    `{"order":"1001","family":"Ames","photo":"ann","width":8.00000,"height":10.00000,"x":0.25000,`,
+    `"y":0.25000,"rotation":0,`,
+    `"crop":{"x":0.000,"y":418.750,"width":4000.000,"height":5000.000},"zoomed":false}]},`,
+    `{"number":5,"waste":{"area":181.00,"percent":83.8},"prints":[`,
+    `{"order":"1005","family":"Eng","photo":"ed","width":5.00000,"height":7.00000,"x":0.25000,`,
+    `"y":0.25000,"rotation":0,`,
+    `"crop":{"x":0.000,"y":200.000,"width":4000.000,"height":5600.000},"zoomed":false}]}],`,
+    `"held_back":[`,
+    `{"order":"1003","family":"Cole","photo":"cy","width":16.00000,"height":20.00000,`,
+    `"quantity":2,"reason":"too_large"}],`,
+    `"totals":{"sheets":5,"sealed_sheets":3,"prints":7,"held_back":2,"waste":{"area":655.00,`,
+    `"percent":60.6}}}`,
+  ]
+
+  with_job(paper_json, rush_pupils, orders, () => {
+    expect run_command("--json paper photos orders") == CommandResult {
+      exit_code: 1,
+      stdout: parts.join("") + "\n",
+      stderr: "impose: 2 prints are held back\n",
+    }
+  })
+}
+
+test "rush orders have rounds of their own, and keep their rows in the packing list"
+    with scenarios {
+  orders = [
+    order_of("1001", "Ames", false, [five_by_sevens("ann", 1)]),
+    rushed(order_of("1002", "Berg", false, [five_by_sevens("bo", 1)])),
+    rushed(order_of("1003", "Cole", false, [five_by_sevens("cy", 1)])),
+    order_of("1004", "Dunn", false, [five_by_sevens("di", 2)]),
+    rushed(order_of("1005", "Eng", false, [prints_of("ed", "8", "10", 1)])),
+  ]
+
+  with_job(with_bins(paper_json, "2"), rush_pupils, orders, () => {
+    expect run_command("--packing-list paper photos orders") == CommandResult {
+      stdout: """
+        Paper: 12 x 18 inches. Crops are in pixels.
+
+        Sheet 1, RUSH, shared, round 1, waste 146 square inches (67.6%)
+        order  family  bin  photo  size   x      y     rotation  crop
+        1002   Berg    1    bo     5 x 7  0.25   0.25  0         4000 x 5600 at 0, 200
+        1003   Cole    2    cy     5 x 7  5.375  0.25  0         4000 x 5600 at 0, 200
+
+        Sheet 2, RUSH, shared, round 2, waste 136 square inches (63.0%)
+        order  family  bin  photo  size    x     y     rotation  crop
+        1005   Eng     1    ed     8 x 10  0.25  0.25  0         4000 x 5000 at 0, 418.75
+
+        Sheet 3, shared, round 3, waste 111 square inches (51.4%)
+        order  family  bin  photo  size   x     y      rotation  crop
+        1001   Ames    1    ann    5 x 7  0.25  0.25   90        4000 x 5600 at 0, 200
+        1004   Dunn    2    di     5 x 7  0.25  5.375  90        4000 x 5600 at 0, 200
+        1004   Dunn    2    di     5 x 7  0.25  10.5   90        4000 x 5600 at 0, 200
+
+        PACKING LIST
+        batch  order  family  sealed  round  bin  placed  held  sheets
+        -      1001   Ames    no      3      1    1       0     3
+        -      1002   Berg    no      1      1    1       0     1
+        -      1003   Cole    no      1      2    1       0     1
+        -      1004   Dunn    no      3      2    2       0     3
+        -      1005   Eng     no      2      1    1       0     2
+
+        Sheets: 3 (0 sealed)
+        Prints: 6 placed, 0 held back
+        Waste: 393 square inches (60.6%)
+
+        """,
+    }
+  })
+}
+
+test "a batch's rush orders come before its others" with scenarios {
+  orders = [
+    in_batch("3B", order_of("1001", "Ames", false, [five_by_sevens("ann", 1)])),
+    rushed(in_batch("3B", order_of("1002", "Berg", false, [prints_of("bo", "8", "10", 1)]))),
+  ]
+
+  parts = [
+    `{"unit":"inches","sheet_width":12.00000,"sheet_height":18.00000,"sheets":[`,
+    `{"number":1,"rush":true,"batch":"3B","round":1,"waste":{"area":136.00,"percent":63.0},`,
+    `"prints":[`,
+    `{"order":"1002","family":"Berg","bin":1,"photo":"bo","width":8.00000,"height":10.00000,`,
+    `"x":0.25000,"y":0.25000,"rotation":0,`,
+    `"crop":{"x":0.000,"y":418.750,"width":4000.000,"height":5000.000},"zoomed":false}]},`,
+    `{"number":2,"batch":"3B","round":2,"waste":{"area":181.00,"percent":83.8},"prints":[`,
+    `{"order":"1001","family":"Ames","bin":1,"photo":"ann","width":5.00000,"height":7.00000,`,
+    `"x":0.25000,"y":0.25000,"rotation":0,`,
+    `"crop":{"x":0.000,"y":200.000,"width":4000.000,"height":5600.000},"zoomed":false}]}],`,
+    `"held_back":[],"packing_list":[`,
+    `{"batch":"3B","order":"1001","family":"Ames","sealed":false,"round":2,"bin":1,"placed":1,`,
+    `"held":0,"sheets":[2]},`,
+    `{"batch":"3B","order":"1002","family":"Berg","sealed":false,"round":1,"bin":1,"placed":1,`,
+    `"held":0,"sheets":[1]}],`,
+    `"totals":{"sheets":2,"sealed_sheets":0,"prints":2,"held_back":0,"waste":{"area":317.00,`,
+    `"percent":73.4}}}`,
+  ]
+
+  with_job(with_bins(paper_json, "1"), rush_pupils, orders, () => {
+    expect run_command("--json --packing-list paper photos orders")
+      == CommandResult { stdout: parts.join("") + "\n" }
+  })
+}
+
+test "a rush order with nothing placed has no sheet and no bin" with scenarios {
+  orders = [
+    with_rush("false", order_of("1001", "Ames", false, [
+      five_by_sevens("ann", 1),
+      prints_of("ann", "16", "20", 1),
+    ])),
+    rushed(order_of("1002", "Berg", false, [prints_of("bo", "16", "20", 2)])),
+    rushed(order_of("1003", "Cole", true, [five_by_sevens("cy", 0)])),
+    order_of("1004", "Dunn", false, [five_by_sevens("di", 1)]),
+  ]
+
+  with_job(with_bins(paper_json, "2"), rush_pupils, orders, () => {
+    expect run_command("--packing-list paper photos orders") == CommandResult {
+      exit_code: 1,
+      stdout: """
+        Paper: 12 x 18 inches. Crops are in pixels.
+
+        Sheet 1, shared, round 1, waste 146 square inches (67.6%)
+        order  family  bin  photo  size   x      y     rotation  crop
+        1001   Ames    1    ann    5 x 7  0.25   0.25  0         4000 x 5600 at 0, 200
+        1004   Dunn    2    di     5 x 7  5.375  0.25  0         4000 x 5600 at 0, 200
+
+        HELD BACK
+        order  family  photo  size     quantity  reason
+        1001   Ames    ann    16 x 20  1         the print doesn't fit between the paper's margins
+        1002   Berg    bo     16 x 20  2         the print doesn't fit between the paper's margins
+
+        PACKING LIST
+        batch  order  family  sealed  round  bin  placed  held  sheets
+        -      1001   Ames    no      1      1    1       1     1
+        -      1002   Berg    no      -      -    0       2     -
+        -      1004   Dunn    no      1      2    1       0     1
+
+        Sheets: 1 (0 sealed)
+        Prints: 2 placed, 3 held back
+        Waste: 146 square inches (67.6%)
+
+        """,
+      stderr: "impose: 3 prints are held back\n",
+    }
+  })
+}

@@ -22,6 +22,7 @@ Report is Json
 
 pub data SheetReport {
   number: Int,
+  rush: Bool = false,
   batch: Text?,
   sealed_for: Text?,  // the order whose envelope the sheet goes in, or none for a shared sheet
   missing: Int?,      // how many of that order's prints are held back, if any are
@@ -29,6 +30,8 @@ pub data SheetReport {
   waste: Waste,
   prints: List<PlacedPrint>,
 }
+
+SheetReport is Json { omits_defaults = true }  // Only a rush sheet has `rush`.
 
 // `width` and `height` are as ordered, so a rotated print covers `height` across the sheet.
 pub data PlacedPrint {
@@ -95,7 +98,7 @@ spec fn lists_held(lines: [HeldPrint], items: [Item], decisions: [Decision]) -> 
 
 // A sheet is labeled for an envelope just when it has a sealed order's print.
 pub spec fn SheetReport.describes(self, page: Sheet, plan: Plan) -> Bool {
-  (@batch, @round) == (page.batch, page.round)
+  (@rush, @batch, @round) == (page.is_rush, page.batch, page.round)
     and @prints.size == page.prints.size
     and every at, print in page.prints { @prints[at].describes(print, plan) }
     and every print in page.prints {
@@ -203,6 +206,7 @@ fn describe_sheet(plan: Plan, index: Size, held_counts: Map<Text, Int>) -> Sheet
   held = if sealed_for is some(order) { held_counts.get(order) else 0 } else { 0 }
   SheetReport {
     number: index + 1,
+    rush: plan.sheets[index].is_rush,
     batch: plan.sheets[index].batch,
     sealed_for,
     missing: if held > 0 { held } else { none },

@@ -10,7 +10,12 @@ import ./paper { Paper }
 pub data Placement { item: Size, x: Margin, y: Margin, is_turned: Bool }
 
 // The prints are in reading order.
-pub data Sheet { batch: Name? = none, round: Int? = none, prints: List<Placement> }
+pub data Sheet {
+  is_rush: Bool = false,
+  batch: Name? = none,
+  round: Int? = none,
+  prints: List<Placement>,
+}
 
 // The width and the height of the area that a print covers.
 pub fn Placement.footprint(self, items: [Item]) -> PrintSize {

@@ -25,6 +25,7 @@ pub fn render(report: Report) -> Text {
 }
 
 fn sheet_section(sheet: SheetReport, unit: Str) -> Text {
+  rush = if sheet.rush { ", RUSH" } else { "" }
   batch = if sheet.batch is some(name) { ", batch {name}" } else { "" }
   owner = if sheet.sealed_for is some(order) { "SEALED for order {order}" } else { "shared" }
   warning = if sheet.missing is some(count) { ", INCOMPLETE ({count} held back)" } else { "" }
@@ -32,7 +33,7 @@ fn sheet_section(sheet: SheetReport, unit: Str) -> Text {
   has_bins = sheet.round is not none
   var header: List<Text> = ["order", "family", "photo", "size", "x", "y", "rotation", "crop"]
   if has_bins { header.insert(bin_column, "bin") }
-  "Sheet {sheet.number}{batch}, {owner}{warning}{round}, waste {waste(sheet.waste, unit)}\n"
+  "Sheet {sheet.number}{rush}{batch}, {owner}{warning}{round}, waste {waste(sheet.waste, unit)}\n"
     + columns(header, sheet.prints.map(print => print_row(print, has_bins)))
 }
 

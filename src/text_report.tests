@@ -115,6 +115,8 @@ fn read_report(text: Str) -> Report {
 fn read_sheet(lines: [Str], unit: Str) -> SheetReport {
   title = blanks(lines[0], "Sheet _, _, waste _ square {unit} (_%)")
   var labels = title[1].split_text(", ").map(label => "{label}")
+  rush = labels[0] == "RUSH"
+  if rush { _ = labels.remove(0) }
   batch = take_label(edit labels, "batch _")
   owner = labels.remove(0)
   missing = take_label(edit labels, "INCOMPLETE (_ held back)")
@@ -124,6 +126,7 @@ fn read_sheet(lines: [Str], unit: Str) -> SheetReport {
   expect has_bins == (round is not none)
   SheetReport {
     number: whole(title[0]),
+    rush,
     batch,
     sealed_for: if owner == "shared" { none } else { blanks(owner, "SEALED for order _")[0] },
     missing: missing.map(text => whole(text)),
