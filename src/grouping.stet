@@ -17,17 +17,28 @@ pub data Bin { round: Int, number: Int }
 type Batch { rush: Part = Part {}, ordinary: Part = Part {} }
 type Part { sealed: Map<Text, List<Size>> = Map(), open: List<Size> = [] }
 
-// Groups the items that have any copies to print. The batches come in the order of `batch_names`,
-// each with its rush part first. A part has a group for each sealed order, and then one for each
-// round, or for all its open orders if there are no bins.
+fn Part.is_empty(self) -> Bool { @sealed.is_empty() and @open.is_empty() }
+
+// Rush sheets come first, but a batch is never split (rule 9 in NOTES.md). So a batch that has both
+// parts goes between those that are all rush and those that have none.
+fn Batch.rank(self) -> Int {
+  if @rush.is_empty() { 2 } else if @ordinary.is_empty() { 0 } else { 1 }
+}
+
+// Groups the items that have any copies to print. The batches come by rank and then in the order of
+// `batch_names`, each with its rush part first. A part has a group for each sealed order, and then
+// one for each round, or for all its open orders if there are no bins.
 pub fn Grouping.of(
   items: [Item],
   copies: [Int],
   batch_names: [Name],
   bin_count: BinCount,
 ) -> Grouping {
+  var ranked = batches(items, copies, batch_names).entry_list()
+  ranked.sort_by_int(entry => entry.value.rank())
+
   var groups = List<Group>(), bins = Map<Text, Bin>(), round = 0
-  for name, batch in batches(items, copies, batch_names) {
+  for MapEntry { key: name, value: batch } in ranked {
     for is_rush in [true, false] {
       part = if is_rush { batch.rush } else { batch.ordinary }
       blank = Group { batch: name, is_rush, items: [] }

@@ -1009,3 +1009,58 @@ test "a rush order with nothing placed has no sheet and no bin" with scenarios {
     }
   })
 }
+
+test "a batch of rush orders comes before the others, but not in the packing list" with scenarios {
+  orders = [
+    in_batch("3B", order_of("1001", "Ames", false, [five_by_sevens("ann", 2)])),
+    in_batch("3B", order_of("1002", "Berg", true, [prints_of("bo", "8", "10", 1)])),
+    rushed(in_batch("Retakes", order_of("1003", "Cole", false, [five_by_sevens("cy", 1)]))),
+    rushed(in_batch("Retakes", order_of("1004", "Dunn", true, [
+      prints_of("di", "8", "10", 1),
+      prints_of("di", "16", "20", 1),
+    ]))),
+  ]
+
+  with_job(with_bins(paper_json, "24"), rush_pupils, orders, () => {
+    expect run_command("--packing-list paper photos orders") == CommandResult {
+      exit_code: 1,
+      stdout: """
+        Paper: 12 x 18 inches. Crops are in pixels.
+
+        Sheet 1, RUSH, batch Retakes, SEALED for order 1004, INCOMPLETE (1 held back), waste 136 square inches (63.0%)
+        order  family  photo  size    x     y     rotation  crop
+        1004   Dunn    di     8 x 10  0.25  0.25  0         4000 x 5000 at 0, 418.75
+
+        Sheet 2, RUSH, batch Retakes, shared, round 1, waste 181 square inches (83.8%)
+        order  family  bin  photo  size   x     y     rotation  crop
+        1003   Cole    1    cy     5 x 7  0.25  0.25  0         4000 x 5600 at 0, 200
+
+        Sheet 3, batch 3B, SEALED for order 1002, waste 136 square inches (63.0%)
+        order  family  photo  size    x     y     rotation  crop
+        1002   Berg    bo     8 x 10  0.25  0.25  0         4000 x 5000 at 0, 418.75
+
+        Sheet 4, batch 3B, shared, round 2, waste 146 square inches (67.6%)
+        order  family  bin  photo  size   x      y     rotation  crop
+        1001   Ames    1    ann    5 x 7  0.25   0.25  0         4000 x 5600 at 0, 200
+        1001   Ames    1    ann    5 x 7  5.375  0.25  0         4000 x 5600 at 0, 200
+
+        HELD BACK
+        order  family  photo  size     quantity  reason
+        1004   Dunn    di     16 x 20  1         the print doesn't fit between the paper's margins
+
+        PACKING LIST
+        batch    order  family  sealed  round  bin  placed  held  sheets
+        3B       1001   Ames    no      2      1    2       0     4
+        3B       1002   Berg    yes     -      -    1       0     3
+        Retakes  1003   Cole    no      1      1    1       0     2
+        Retakes  1004   Dunn    yes     -      -    1       1     1
+
+        Sheets: 4 (2 sealed)
+        Prints: 5 placed, 1 held back
+        Waste: 599 square inches (69.3%)
+
+        """,
+      stderr: "impose: 1 print is held back\n",
+    }
+  })
+}

@@ -160,6 +160,38 @@ test "any job gets a plan, with the right prints, its sheets in order and none b
   expect owners == expected or owners == expected + ["shared"]
 }
 
+// Each order is written as its batch, with "!" if it's rush and "?" if it's too large to print.
+// Each sheet is written as its batch, with "!" if it's rush.
+fn batches_by_sheet(orders: Str) -> Text {
+  var items = List<Item>(), names = List<Name>()
+  for index, order in orders.words() {
+    batch: Name = order[..1]
+    names.push_unique(batch)
+    plain = item("{index}", if order.has('?') { 20 } else { 8 }, 10, 1)
+    items.push(Item { ..plain, batch, is_rush: order.has('!') })
+  }
+
+  sheets = Plan.new(twelve_by_eighteen, items, names).sheets
+  sheets.map(page => "{page.batch else "-"}{if page.is_rush { "!" } else { "" }}").join(" ")
+}
+
+test "rush sheets come first, and batches keep the file's order among them and among the rest" {
+  expect batches_by_sheet("A B! C D!") == "B! D! A C"
+  expect batches_by_sheet("A! B C B!") == "A! B! B C"
+  expect batches_by_sheet("A? B! A!") == "A! B!"
+}
+
+test "a batch that rush orders would split moves up whole" {
+  expect batches_by_sheet("A B B!") == "B! B A"
+  expect batches_by_sheet("A! A B!") == "B! A! A"
+  expect batches_by_sheet("A B C C! B! D!") == "D! B! B C! C A"
+}
+
+test "an order with nothing placed doesn't move its batch" {
+  expect batches_by_sheet("A B B!?") == "A B"
+  expect batches_by_sheet("A! A? B!") == "A! B!"
+}
+
 type Class = first | second | third
 type FewBins = Int where 0 <= it <= 3
 type FewSizes = List<(PrintSide, PrintSide)> where it.size <= 2
