@@ -195,8 +195,24 @@ test "an order with nothing placed doesn't move its batch" {
 type Class = first | second | third
 type FewBins = Int where 0 <= it <= 3
 type FewSizes = List<(PrintSide, PrintSide)> where it.size <= 2
-data SmallOrder { class: Class, is_sealed: Bool, sizes: FewSizes }
+data SmallOrder { class: Class, is_sealed: Bool, is_rush: Bool, sizes: FewSizes }
 type SmallOrders = List<SmallOrder> where it.size <= 8
+
+fn small_items(orders: SmallOrders) -> List<Item> {
+  var items = List<Item>()
+  for index, SmallOrder { class, is_sealed, is_rush, sizes } in orders {
+    for (width, height) in sizes {
+      items.push(Item {
+        ..item("{index}", width, height, 2),
+        batch: class.name,
+        is_sealed,
+        is_rush,
+      })
+    }
+  }
+
+  items
+}
 
 // `Plan.new` would also panic if the grouping mixed batches or bins.
 test "any job gets a plan with batches and bins, and its rounds are numbered with no gap" (
@@ -204,16 +220,37 @@ test "any job gets a plan with batches and bins, and its rounds are numbered wit
   bins: FewBins,
 ) {
   set_time_limit(120s)
-  var items = List<Item>()
-  for index, order in orders {
-    for (width, height) in order.sizes {
-      plain = item("{index}", width, height, 2)
-      items.push(Item { ..plain, batch: order.class.name, is_sealed: order.is_sealed })
-    }
-  }
-
+  items = small_items(orders).map(each_item => Item { ..each_item, is_rush: false })
   plan = Plan.new(Paper { ..twelve_by_eighteen, bins }, items, ["third", "second", "first"])
   expect plan.sheets.filter_map(page => page.batch).reversed().is_sorted()
+
+  var rounds = plan.sheets.filter_map(page => page.round)
+  rounds.dedup()
+  expect rounds == List.filled_by(rounds.size, index => index + 1)
+}
+
+test "any job gets a plan with rush orders, which come first unless that splits a batch" (
+  orders: SmallOrders,
+  bins: FewBins,
+) {
+  set_time_limit(120s)
+  items = small_items(orders)
+  names: List<Name> = ["first", "second", "third"]
+  plan = Plan.new(Paper { ..twelve_by_eighteen, bins }, items, names)
+  labels = plan.sheets.map(page => (not page.is_rush, "{page.batch else "-"}"))
+
+  // The rush sheets and then the rest, each by batch.
+  asked = labels.sorted()
+  var runs = asked.map(label => label.1)
+  runs.dedup()
+  if runs.size == Set.of(runs).size { expect labels == asked }
+
+  // In any case, a rush sheet only waits for an ordinary one of another batch that has rush orders.
+  for at, (is_ordinary, batch) in labels {
+    if is_ordinary and labels[at..].any(later => not later.0) {
+      expect labels[..at].has((false, batch)) and not labels[at..].has((false, batch))
+    }
+  }
 
   var rounds = plan.sheets.filter_map(page => page.round)
   rounds.dedup()

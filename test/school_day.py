@@ -7,7 +7,7 @@ import random
 import subprocess
 from collections import Counter
 from fractions import Fraction
-from itertools import combinations, product
+from itertools import combinations, groupby, product
 
 SIZES = [(2, 3), (2.5, 3.5), (3.5, 5), (4, 6), (5, 7), (8, 10), (10, 8), (10, 13), (16, 20)]
 WIDTH, HEIGHT, MARGIN, GAP, INSET = 12, 18, Fraction(1, 4), Fraction(1, 8), Fraction(1, 8)
@@ -146,6 +146,7 @@ def check_sheet(sheet, photos, orders, floor):
         check_crop(placed, photos[placed["photo"]], floor)
         sealed_for = placed["order"] if orders[placed["order"]]["sealed"] else None
         assert sheet.get("sealed_for") == sealed_for, sheet
+        assert sheet.get("rush") == (orders[placed["order"]].get("rush") or None), sheet
     waste = WIDTH * HEIGHT - sum(placed["width"] * placed["height"] for placed in sheet["prints"])
     assert sheet["waste"]["area"] == waste, sheet
 
@@ -200,16 +201,42 @@ def in_classes(rng, photos, orders, classes):
     return photos, {n: dict(orders[n], batch=f"class {rng.randrange(classes)}") for n in orders}
 
 
+def with_rush(photos, orders, is_rush):
+    return photos, {n: dict(order, rush=is_rush(order)) for n, order in orders.items()}
+
+
 def by_batch(orders):
     names = dict.fromkeys(order.get("batch") for order in orders.values())
     return [[order for order in orders.values() if order.get("batch") == name] for name in names]
 
 
+def splits_a_batch(batches):
+    runs = [batch for batch, _ in groupby(batches)]
+    return len(runs) != len(set(runs))
+
+
+def expected_parts(photos, orders, floor):
+    """Each batch's rush orders and then each batch's others, unless that would split a batch."""
+    printing = [
+        [o for o in batch if held_copies(o, photos, floor) < ordered_copies(o)]
+        for batch in by_batch(orders)
+    ]
+    rush = [[o for o in batch if o.get("rush")] for batch in printing]
+    rest = [[o for o in batch if not o.get("rush")] for batch in printing]
+    if not splits_a_batch(order.get("batch") for order in sum(rush + rest, [])):
+        return rush + rest
+    pairs = list(zip(rush, rest))
+    return (
+        [first for first, second in pairs if not second]
+        + [part for pair in pairs if all(pair) for part in pair]
+        + [second for first, second in pairs if not first]
+    )
+
+
 def expected_groups(photos, orders, floor, bins):
     """Yields the orders that are laid out together, and their round if they have one."""
     rounds = 0
-    for batch in by_batch(orders):
-        printing = [o for o in batch if held_copies(o, photos, floor) < ordered_copies(o)]
+    for printing in expected_parts(photos, orders, floor):
         yield from (([order], None) for order in printing if order["sealed"])
         waiting = [order for order in printing if not order["sealed"]]
         while waiting and bins:
@@ -224,21 +251,30 @@ def without_none(fields):
     return {name: value for name, value in fields.items() if value is not None}
 
 
+def crops(plan):
+    prints = [placed for sheet in plan["sheets"] for placed in sheet["prints"]]
+    fields = ["order", "photo", "width", "height", "crop", "zoomed"]
+    return Counter(repr([placed[field] for field in fields]) for placed in prints)
+
+
 def check_sorting(photos, orders, floor=0, bins=0):
-    """Plans each group as a job of its own, with no batch or bins, and labels its sheets here."""
+    """Plans each group as a job of its own, with no batch, bins or rush, and labels its sheets
+    here."""
     plan = check_job(photos, orders, floor, bins)
     sheets, places = [], {}
     for group, round_number in expected_groups(photos, orders, floor, bins):
         if round_number:
             places |= {o["id"]: dict(round=round_number, bin=n) for n, o in enumerate(group, 1)}
-        alone = {order["id"]: without_none(dict(order, batch=None)) for order in group}
+        alone = {order["id"]: without_none(dict(order, batch=None, rush=None)) for order in group}
         pictured = {line["photo"]: photos[line["photo"]] for o in group for line in o["prints"]}
         for sheet in json.loads(run(pictured, alone, floor), parse_float=Fraction)["sheets"]:
             if round_number:
                 sheet["prints"] = [dict(p, bin=places[p["order"]]["bin"]) for p in sheet["prints"]]
-            labels = dict(number=len(sheets) + 1, batch=group[0].get("batch"), round=round_number)
+            labels = dict(number=len(sheets) + 1, batch=group[0].get("batch"), round=round_number,
+                          rush=group[0].get("rush") or None)
             sheets.append(sheet | without_none(labels))
     assert plan["sheets"] == sheets
+    assert not splits_a_batch(sheet.get("batch") for sheet in plan["sheets"])
 
     rows = []
     carried = [{placed["order"] for placed in sheet["prints"]} for sheet in sheets]
@@ -253,9 +289,10 @@ def check_sorting(photos, orders, floor=0, bins=0):
     listed = json.loads(run(photos, orders, floor, bins, ["--packing-list"]), parse_float=Fraction)
     assert listed == dict(plan, packing_list=rows)
 
-    unsorted = {n: without_none(dict(orders[n], batch=None)) for n in orders}
+    unsorted = {n: without_none(dict(orders[n], batch=None, rush=None)) for n in orders}
     plain = json.loads(run(photos, unsorted, floor), parse_float=Fraction)
     assert plan["held_back"] == plain["held_back"]
+    assert crops(plan) == crops(plain)
 
 
 school_day = check_job(*make_job(random.Random(1)))
@@ -268,3 +305,16 @@ check_sorting(*make_untidy_job(random.Random(2)), bins=7)
 for bin_count in [0, 1, 3]:
     untidy = in_classes(random.Random(4), *make_untidy_job(random.Random(2)), classes=30)
     check_sorting(*untidy, floor=400, bins=bin_count)
+
+# Rush orders with no batches, in whole batches, in part of one batch, and scattered over many.
+for bin_count in [0, 3]:
+    coin = random.Random(5)
+    untidy = make_untidy_job(random.Random(2))
+    check_sorting(*with_rush(*untidy, lambda _: coin.random() < 0.2), floor=400, bins=bin_count)
+    untidy = in_classes(random.Random(4), *untidy, classes=30)
+    for rule in [
+        lambda order: order["batch"].endswith("7"),
+        lambda order: order["batch"] == "class 12" and coin.random() < 0.5,
+        lambda order: order["batch"].endswith("7") or coin.random() < 0.2,
+    ]:
+        check_sorting(*with_rush(*untidy, rule), floor=400, bins=bin_count)
