@@ -37,6 +37,7 @@ pub type Plan {
       and page.keeps_seal(@items)
   }
   claim sorting.keeps_batches(@sheets, @items)
+  claim sorting.keeps_rush(@sheets, @items)
   claim sorting.keeps_bins(@sheets, @items, @bins, @paper.bins)
 
 spec fn Decision.is_right_for(self, item: Item, paper: Paper) -> Bool {
@@ -74,6 +75,7 @@ pub fn Plan.new(paper: Paper, items: [Item], batch_names: [Name] = []) -> Plan {
   sheets = imposition.propose(paper, items, copies, groups)
   if not sheet.are_sound(sheets, paper, items, copies) { panic("the packer broke a rule") }
   if not sorting.are_batches_sound(sheets, items) { panic("the batches are mixed") }
+  if not sorting.is_rush_sound(sheets, items) { panic("a sheet is wrongly marked for rush") }
   if not sorting.are_bins_sound(sheets, items, bins, paper.bins) { panic("the bins are mixed") }
   Plan { paper, items, decisions, sheets, bins }
 }

@@ -50,6 +50,10 @@ pub fn run(paper: Paper, photos: [Photo], orders: [Order], with_packing_list: Bo
   }
 
   claim if succeeds {
+    every page in result.sheets { rules.keeps_rush(page, orders) }
+  }
+
+  claim if succeeds {
     rules.keeps_bins_private(result.sheets)
       and every page in result.sheets { rules.has_bins(page, orders, paper) }
   }
@@ -65,6 +69,7 @@ pub fn run(paper: Paper, photos: [Photo], orders: [Order], with_packing_list: Bo
   prove every index, page in summary.sheets {
     rules.keeps_seal(page, orders, photos)
       and rules.keeps_batch(page, orders)
+      and rules.keeps_rush(page, orders)
       and rules.has_bins(page, orders, paper)
       and rules.keeps_distances(page, paper)
       and every print in page.prints { rules.is_cropped_safely(print, paper, photos) }
@@ -102,6 +107,7 @@ proof fn sheet_keeps_rules(
   require 0 <= index < plan.sheets.size, page.describes(plan.sheets[index], plan)
   claim rules.keeps_seal(page, orders, photos)
   claim rules.keeps_batch(page, orders)
+  claim rules.keeps_rush(page, orders)
   claim rules.has_bins(page, orders, plan.paper)
   claim rules.keeps_distances(page, plan.paper)
   claim every at, print in page.prints { rules.is_cropped_safely(print, plan.paper, photos) } by {

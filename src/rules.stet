@@ -211,3 +211,10 @@ pub spec fn is_sorted_to(order: Text, round: Int?, bin: Int?, sheets: [SheetRepo
     page.round == round and any print in page.prints { print.order == order and print.bin == bin }
   }
 }
+
+// Rule 12. A sheet is marked rush just when each order on it is rush, so it can't carry both kinds.
+pub spec fn keeps_rush(page: SheetReport, orders: [Order]) -> Bool {
+  every print in page.prints {
+    any order in orders { order.id == print.order and order.rush == page.rush }
+  }
+}

@@ -14,6 +14,15 @@ pub spec fn keeps_batches(sheets: [Sheet], items: [Item]) -> Bool {
   }
 }
 
+// A print is on a rush sheet just when it's a rush order's.
+pub spec fn keeps_rush(sheets: [Sheet], items: [Item]) -> Bool {
+  every page in sheets {
+    every print in page.prints {
+      items.get(print.item) is some(item) and item.is_rush == page.is_rush
+    }
+  }
+}
+
 // Each print is on a sheet of its bin's round, and each round's sheets are consecutive. No two
 // orders have one bin in the same round.
 pub spec fn keeps_bins(
@@ -60,6 +69,12 @@ pub fn are_batches_sound(sheets: [Sheet], items: [Item]) -> Bool {
 
   never_resumes(sheets.map(page => page.batch))
     and sheets.all(page => page.prints.all(print => items[print.item].batch == page.batch))
+}
+
+pub fn is_rush_sound(sheets: [Sheet], items: [Item]) -> Bool {
+  claim if result { keeps_rush(sheets, items) }
+
+  sheets.all(page => page.prints.all(print => items[print.item].is_rush == page.is_rush))
 }
 
 pub fn are_bins_sound(

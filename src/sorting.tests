@@ -19,6 +19,14 @@ test "a sheet that mixes batches, has the wrong one or splits one is refused" {
   expect not are_batches_sound([sheet_of([0])], items)
 }
 
+test "a rush sheet with an ordinary print is refused, as is a rush print on an ordinary sheet" {
+  items = [Item { ..item("a", 4, 6, 1), is_rush: true }, item("b", 4, 6, 1)]
+  expect is_rush_sound([Sheet { ..sheet_of([0]), is_rush: true }, sheet_of([1])], items)
+  expect not is_rush_sound([Sheet { ..sheet_of([0, 1]), is_rush: each(true, false) }], items)
+  expect not is_rush_sound([Sheet { ..sheet_of([1]), is_rush: true }], items)
+  expect not is_rush_sound([sheet_of([0])], items)
+}
+
 fn in_round(round: Int, items: [Size]) -> Sheet { Sheet { ..sheet_of(items), round } }
 
 // There are two bins. Item 0 has the first in round 1, item 1 has `second`, and item 2 is sealed.
