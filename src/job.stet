@@ -55,10 +55,10 @@ pub fn Mistake.message(self) -> Text {
 }
 
 // What a line asks for, and who asks.
-spec data Request { order: Name, family: Name, is_sealed: Bool, line: OrderLine }
+pub spec data Request { order: Name, family: Name, is_sealed: Bool, line: OrderLine }
 
 // The lines that ask for any prints, in the order of the file.
-spec fn requests(orders: [Order]) -> [Request] {
+pub spec fn requests(orders: [Order]) -> [Request] {
   orders.flat_map(order => order.requests(order.prints))
 }
 
@@ -68,7 +68,7 @@ spec fn Order.requests(self, lines: [OrderLine]) -> [Request] {
     .map(line => Request { order: @id, family: @family, is_sealed: @sealed, line })
 }
 
-spec fn Item.request(self) -> Request {
+pub spec fn Item.request(self) -> Request {
   line = OrderLine {
     photo: @photo.id,
     width: @size.width,
@@ -145,7 +145,7 @@ spec fn has_valid_ids(orders: [Order], photos: [Photo]) -> Bool {
     }
 }
 
-spec fn are_distinct(ids: [Name]) -> Bool {
+pub spec fn are_distinct(ids: [Name]) -> Bool {
   every i in 0..ids.size {
     every j in 0..i { ids[j] != ids[i] }
   }

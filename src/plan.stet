@@ -3,8 +3,10 @@ import ./crop { Crop }
 import ./grouping { Bin, Grouping }
 import ./imposition
 import ./job { Item }
+import ./measure { PrintSize }
 import ./name { Name }
 import ./paper { Paper }
+import ./photo { Photo }
 import ./sheet { Sheet }
 import ./sorting
 
@@ -26,7 +28,10 @@ pub type Plan {
   pub readonly bins: Map<Text, Bin>,
 }
   claim @decisions.size == @items.size
-  claim every index, item in @items { @decisions[index].is_right_for(item, @paper) }
+  claim every index, item in @items {
+    @decisions[index].is_right_for(item.photo, item.size, @paper)
+  }
+  claim every index, item in @items { @decisions[index] == decide(item.photo, item.size, @paper) }
   claim every index, item in @items {
     sheet.times_printed(@sheets, index)
       == if @decisions[index] is :print(_) { item.quantity } else { 0 }
@@ -40,15 +45,15 @@ pub type Plan {
   claim sorting.keeps_rush(@sheets, @items)
   claim sorting.keeps_bins(@sheets, @items, @bins, @paper.bins)
 
-spec fn Decision.is_right_for(self, item: Item, paper: Paper) -> Bool {
+spec fn Decision.is_right_for(self, photo: Photo, size: PrintSize, paper: Paper) -> Bool {
   match self {
-    :print(chosen) => chosen.is_safe_for(item.photo, item.size, paper.safe_inset)
-      and chosen.is_largest_for(item.photo, item.size, paper.safe_inset)
+    :print(chosen) => chosen.is_safe_for(photo, size, paper.safe_inset)
+      and chosen.is_largest_for(photo, size, paper.safe_inset)
       and paper.is_sharp_at(chosen.scale.pixels, chosen.scale.length)
-    :hold(:no_safe_crop) => crop.has_no_safe_crop(item.photo, item.size, paper.safe_inset)
-    :hold(:too_large) => paper.is_too_small_for(item.size)
-    :hold(:low_resolution) => not paper.is_too_small_for(item.size)
-      and crop.has_only_blurred_crops(item.photo, item.size, paper)
+    :hold(:no_safe_crop) => crop.has_no_safe_crop(photo, size, paper.safe_inset)
+    :hold(:too_large) => paper.is_too_small_for(size)
+    :hold(:low_resolution) =>
+      not paper.is_too_small_for(size) and crop.has_only_blurred_crops(photo, size, paper)
   }
 }
 
@@ -64,7 +69,7 @@ pub fn Plan.new(paper: Paper, items: [Item], batch_names: [Name] = []) -> Plan {
     }
   }
 
-  decisions = items.map(item => decide(item, paper))
+  decisions = items.map(item => decide(item.photo, item.size, paper))
   copies = List.filled_by(items.size, index => if decisions[index] is :print(_) {
     items[index].quantity
   } else {
@@ -80,10 +85,11 @@ pub fn Plan.new(paper: Paper, items: [Item], batch_names: [Name] = []) -> Plan {
   Plan { paper, items, decisions, sheets, bins }
 }
 
-fn decide(item: Item, paper: Paper) -> Decision {
-  claim result.is_right_for(item, paper)
+// It isn't told whose print this is, or whether it's rush.
+fn decide(photo: Photo, size: PrintSize, paper: Paper) -> Decision {
+  claim result.is_right_for(photo, size, paper)
 
-  if not paper.can_hold(item.size) { return :hold(:too_large) }
-  chosen = crop.choose(item.photo, item.size, paper.safe_inset) else return :hold(:no_safe_crop)
+  if not paper.can_hold(size) { return :hold(:too_large) }
+  chosen = crop.choose(photo, size, paper.safe_inset) else return :hold(:no_safe_crop)
   if chosen.is_sharp_on(paper) { :print(chosen) } else { :hold(:low_resolution) }
 }

@@ -40,7 +40,7 @@ fn decision_at(min_resolution: Resolution, unit: Unit, pixels: Extent) -> Decisi
 
   photo = Frozen.of(Photo { id: "p", width: pixels, height: 1_000_000, faces: [] })
   paper = Paper { ..twelve_by_eighteen, unit, width: 300, height: 300, min_resolution }
-  decide(Item { ..item("a", 1, 1, 1), photo, size }, paper)
+  decide(photo, size, paper)
 }
 
 test "a print exactly at the floor is made, and one with a pixel less is held, in every unit" {
@@ -55,10 +55,11 @@ test "a print exactly at the floor is made, and one with a pixel less is held, i
 test "resolution is judged before the crop is rounded" {
   // The crop is 149.9998... pixels wide, which would be reported as 150.
   strip = Frozen.of(Photo { id: "p", width: 1000, height: 1500, faces: [] })
-  tall = Item { ..item("a", 1, 10.00001, 1), photo: strip }
-  expect decide(tall, twelve_by_eighteen) is :print(chosen)
-    and chosen.window(tall.size).width == 150
-  expect decide(tall, Paper { ..twelve_by_eighteen, min_resolution: 150 }) is :hold(:low_resolution)
+  tall = PrintSize { width: 1, height: 10.00001 }
+  expect decide(strip, tall, twelve_by_eighteen) is :print(chosen)
+    and chosen.window(tall).width == 150
+  expect decide(strip, tall, Paper { ..twelve_by_eighteen, min_resolution: 150 })
+    is :hold(:low_resolution)
 }
 
 test "the other reasons to hold a print come before its resolution" {

@@ -64,6 +64,12 @@ pub fn run(paper: Paper, photos: [Photo], orders: [Order], with_packing_list: Bo
       and if result.packing_list is some(rows) { rules.lists_orders(rows, result, orders) }
   }
 
+  claim if succeeds {
+    any source: Plan {
+      is_plan_for(source, paper, photos, orders) and result.describes(source)
+    }
+  }
+
   plan = Plan.new(paper, job.items(orders, photos), job.batch_names(orders))
   var summary = Report.of(plan)
   prove every index, page in summary.sheets {
@@ -93,7 +99,15 @@ pub fn run(paper: Paper, photos: [Photo], orders: [Order], with_packing_list: Bo
     summary.packing_list = packing_list.rows(orders, summary.sheets, summary.held_back)
   }
 
+  prove is_plan_for(plan, paper, photos, orders) and summary.describes(plan)
   summary
+}
+
+// The plan is for these files' paper, lines and photos.
+pub spec fn is_plan_for(plan: Plan, paper: Paper, photos: [Photo], orders: [Order]) -> Bool {
+  plan.paper == paper
+    and plan.items.map(item => item.request()) == job.requests(orders)
+    and every item in plan.items { photos.has(item.photo.value) }
 }
 
 proof fn sheet_keeps_rules(

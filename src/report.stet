@@ -117,6 +117,7 @@ pub spec fn PlacedPrint.describes(self, print: Placement, plan: Plan) -> Bool {
     and (@x, @y) == (print.x, print.y)
     and @rotation == (if print.is_turned { 90 } else { 0 })
     and @crop.rounds(chosen, item.size)
+    and @crop == chosen.window(item.size)
     and @zoomed == chosen.trims_both_ways(item.photo, item.size)
 }
 
