@@ -41,3 +41,43 @@ README.md or NOTES.md allows each of these, but each could hurt a user. Worst fi
 README.md's "under a second" for 900 orders of up to four sizes isn't always so. On 13 x 19 paper
 with the example's margins, 900 sealed orders took 7 s, each for eight 3.5 x 5s, sixteen 2.5 x 3.5s,
 sixteen 2 x 3s and two 4 x 6s.
+
+## 2027-01-06, at 008d776
+**No bug found.** This review looked where the one above didn't. Its six questions are still open.
+
+### What I tried
+- 4,000 small orders of up to three sizes, against an exhaustive search of straight-cut layouts.
+  The program found the fewest sheets for all but three, which each took one more.
+- 600 whole days of up to six sizes, against plans from a linear program. The totals were about
+  equal, and the worst day took 217 sheets where 208 would do.
+- 2,000 jobs with faces at and near the edges, against exact fractions. Crop sizes, their positions
+  around the faces, and the reasons for holding prints all matched. In centimeters and millimeters,
+  each job got the same crops, held list and number of sheets as in inches.
+- Paper from 12 x 18 to a roll of 30 x 3600 and a square of 10,000, from 1 to 24 bins, a photo with
+  2,000 faces, and 1,000,000 prints on one sheet. None took over 9 s.
+- Persian, Sinhala, Hebrew and Japanese names, invisible characters, a byte-order mark, null fields,
+  exponents and numbers past 64 bits. Each was read exactly or refused. The 23 given cases pass.
+
+### For the owner to decide
+README.md or NOTES.md allows each of these, but each could hurt a user. Worst first:
+
+1. **A photo with `"faces": []` is cropped with no warning.** An 8 x 10 from one of 6000 x 4000 loses
+   1,400 pixels on each side, with exit code 0. If a portrait's face was missed when the file was made,
+   nothing in the plan shows it. I'd mark such prints.
+2. **An open order gets another family's portrait with no warning.** The Ames' open order names a
+   photo marked `Berg`. It's printed under Ames, with exit code 0, and the plan never shows the
+   photo's family. You allowed this, but a mistyped id looks just the same. I'd mark these too.
+3. **A plain sealed package can take twice the paper.** On 13 x 19 with the example's margins, four
+   5 x 7s and eight 2.5 x 3.5s take two sheets. One is enough: on the left, six small prints two
+   across above a 5 x 7, all upright, and on the right, two small ones side by side above three
+   5 x 7s, all turned. Such misses are rare, but a lab that sells that package pays on every order.
+4. **Two more cases for the open question on rush and batches.** With a rush order in batch A and then
+   one in B, adding an ordinary order to A puts B's rush sheet ahead of A's. And a rush order with
+   nothing placed, which "moves nothing", still moves its batch up if it's the first to name it, as
+   an ordinary one would.
+
+### Also noticed
+- A face outside its photo is reported by the photo's place in the file, counted from 0, and not by
+  its id: `"[1]": has a face that reaches outside the photo`. Among hundreds, that's hard to find.
+- 900 sealed orders for one and the same package of six sizes took 13 s, and all got the same layout.
+  With eight sizes on 12 x 36 paper they took 23 s, where README.md says about 13.
