@@ -1064,3 +1064,96 @@ test "a batch of rush orders comes before the others, but not in the packing lis
     }
   })
 }
+
+const four_pupils: List<Text> = [
+  portrait(`"id": "ann", "family": "Ames"`),
+  portrait(`"id": "bo", "family": "Berg"`),
+  portrait(`"id": "cy", "family": "Cole"`),
+  portrait(`"id": "di", "family": "De Witt"`),
+]
+
+fn eight_by_ten(photo: Str) -> Text { prints_of(photo, "8", "10", 1) }
+
+test "a rush order doesn't wait for another batch's ordinary one" with scenarios {
+  orders = [
+    rushed(in_batch("A", order_of("1001", "Ames", true, [eight_by_ten("ann")]))),
+    in_batch("A", order_of("1002", "Berg", true, [eight_by_ten("bo")])),
+    rushed(in_batch("B", order_of("1003", "Cole", true, [eight_by_ten("cy")]))),
+    in_batch("B", order_of("1004", "De Witt", true, [eight_by_ten("di")])),
+  ]
+
+  waste = `"waste":{"area":136.00,"percent":63.0},`
+  placed = `"width":8.00000,"height":10.00000,"x":0.25000,"y":0.25000,"rotation":0,`
+    + `"crop":{"x":0.000,"y":418.750,"width":4000.000,"height":5000.000},"zoomed":false`
+  parts: List<Text> = [
+    `{"unit":"inches","sheet_width":12.00000,"sheet_height":18.00000,"sheets":[`,
+    `{"number":1,"rush":true,"batch":"A","sealed_for":"1001",` + waste,
+    `"prints":[{"order":"1001","family":"Ames","photo":"ann",` + placed + "}]},",
+    `{"number":2,"rush":true,"batch":"B","sealed_for":"1003",` + waste,
+    `"prints":[{"order":"1003","family":"Cole","photo":"cy",` + placed + "}]},",
+    `{"number":3,"batch":"A","sealed_for":"1002",` + waste,
+    `"prints":[{"order":"1002","family":"Berg","photo":"bo",` + placed + "}]},",
+    `{"number":4,"batch":"B","sealed_for":"1004",` + waste,
+    `"prints":[{"order":"1004","family":"De Witt","photo":"di",` + placed + "}]}],",
+    `"held_back":[],"totals":{"sheets":4,"sealed_sheets":4,"prints":4,"held_back":0,`,
+    `"waste":{"area":544.00,"percent":63.0}}}`,
+  ]
+
+  with_job(paper_json, four_pupils, orders, () => {
+    expect run_command("--json paper photos orders")
+      == CommandResult { stdout: parts.join("") + "\n" }
+  })
+}
+
+test "the rush sheets and then the others go by batch, as the file first names them"
+    with scenarios {
+  orders = [
+    in_batch("3B", order_of("1001", "Ames", false, [eight_by_ten("ann")])),
+    rushed(in_batch("Room 4", order_of("1002", "Berg", false, [five_by_sevens("bo", 2)]))),
+    rushed(in_batch("1A", order_of("1003", "Cole", true, [eight_by_ten("cy")]))),
+    rushed(in_batch("3B", order_of("1004", "De Witt", false, [eight_by_ten("di")]))),
+    in_batch("Room 4", order_of("1005", "Ames", true, [eight_by_ten("ann")])),
+  ]
+
+  with_job(with_bins(paper_json, "2"), four_pupils, orders, () => {
+    expect run_command("--packing-list paper photos orders") == CommandResult {
+      stdout: """
+        Paper: 12 x 18 inches. Crops are in pixels.
+
+        Sheet 1, RUSH, batch 3B, shared, round 1, waste 136 square inches (63.0%)
+        order  family   bin  photo  size    x     y     rotation  crop
+        1004   De Witt  1    di     8 x 10  0.25  0.25  0         4000 x 5000 at 0, 418.75
+
+        Sheet 2, RUSH, batch Room 4, shared, round 2, waste 146 square inches (67.6%)
+        order  family  bin  photo  size   x      y     rotation  crop
+        1002   Berg    1    bo     5 x 7  0.25   0.25  0         4000 x 5600 at 0, 200
+        1002   Berg    1    bo     5 x 7  5.375  0.25  0         4000 x 5600 at 0, 200
+
+        Sheet 3, RUSH, batch 1A, SEALED for order 1003, waste 136 square inches (63.0%)
+        order  family  photo  size    x     y     rotation  crop
+        1003   Cole    cy     8 x 10  0.25  0.25  0         4000 x 5000 at 0, 418.75
+
+        Sheet 4, batch 3B, shared, round 3, waste 136 square inches (63.0%)
+        order  family  bin  photo  size    x     y     rotation  crop
+        1001   Ames    1    ann    8 x 10  0.25  0.25  0         4000 x 5000 at 0, 418.75
+
+        Sheet 5, batch Room 4, SEALED for order 1005, waste 136 square inches (63.0%)
+        order  family  photo  size    x     y     rotation  crop
+        1005   Ames    ann    8 x 10  0.25  0.25  0         4000 x 5000 at 0, 418.75
+
+        PACKING LIST
+        batch   order  family   sealed  round  bin  placed  held  sheets
+        3B      1001   Ames     no      3      1    1       0     4
+        3B      1004   De Witt  no      1      1    1       0     1
+        Room 4  1002   Berg     no      2      1    2       0     2
+        Room 4  1005   Ames     yes     -      -    1       0     5
+        1A      1003   Cole     yes     -      -    1       0     3
+
+        Sheets: 5 (2 sealed)
+        Prints: 6 placed, 0 held back
+        Waste: 690 square inches (63.9%)
+
+        """,
+    }
+  })
+}
