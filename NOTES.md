@@ -27,6 +27,7 @@
 12. A sheet marked rush carries only rush orders' prints, and every rush order's print is on such a
     sheet.
 13. Making an order rush changes no crop, and nothing in what's held back.
+14. Every rush sheet comes before every other sheet.
 
 ## Other rules that a user would notice
 - An 8 x 10 is never made as a 10 x 8: a size is the picture's width and then its height, as

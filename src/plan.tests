@@ -230,7 +230,7 @@ test "any job gets a plan with batches and bins, and its rounds are numbered wit
   expect rounds == List.filled_by(rounds.size, index => index + 1)
 }
 
-test "any job gets a plan with rush orders, which come first unless that splits a batch" (
+test "any job gets a plan with rush orders, whose sheets all come first" (
   orders: SmallOrders,
   bins: FewBins,
 ) {
@@ -241,17 +241,7 @@ test "any job gets a plan with rush orders, which come first unless that splits 
   labels = plan.sheets.map(page => (not page.is_rush, "{page.batch else "-"}"))
 
   // The rush sheets and then the rest, each by batch.
-  asked = labels.sorted()
-  var runs = asked.map(label => label.1)
-  runs.dedup()
-  if runs.size == Set.of(runs).size { expect labels == asked }
-
-  // In any case, a rush sheet only waits for an ordinary one of another batch that has rush orders.
-  for at, (is_ordinary, batch) in labels {
-    if is_ordinary and labels[at..].any(later => not later.0) {
-      expect labels[..at].has((false, batch)) and not labels[at..].has((false, batch))
-    }
-  }
+  expect labels == labels.sorted()
 
   var rounds = plan.sheets.filter_map(page => page.round)
   rounds.dedup()

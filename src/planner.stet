@@ -50,7 +50,8 @@ pub fn run(paper: Paper, photos: [Photo], orders: [Order], with_packing_list: Bo
   }
 
   claim if succeeds {
-    every page in result.sheets { rules.keeps_rush(page, orders) }
+    rules.puts_rush_first(result.sheets)
+      and every page in result.sheets { rules.keeps_rush(page, orders) }
   }
 
   claim if succeeds {

@@ -218,3 +218,12 @@ pub spec fn keeps_rush(page: SheetReport, orders: [Order]) -> Bool {
     any order in orders { order.id == print.order and order.rush == page.rush }
   }
 }
+
+// Rule 14. No rush sheet waits for one that isn't.
+pub spec fn puts_rush_first(sheets: [SheetReport]) -> Bool {
+  every at, page in sheets {
+    every earlier in 0..at {
+      if page.rush { sheets[earlier].rush }
+    }
+  }
+}
