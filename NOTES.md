@@ -1,11 +1,7 @@
 # Notes
 
 ## Open questions about the spec
-- Should a rush order be allowed to split its batch? The rush ticket puts every rush sheet first,
-  and rule 9 keeps each batch's sheets consecutive. They can clash when a batch prints both rush
-  orders and others. The ticket doesn't lift rule 9, so there the rule wins, and the whole batch
-  moves up (see "Rush sheets come first" below). With two or more such batches, some rush sheets
-  therefore come after ordinary ones. Giving the rush orders a batch of their own avoids that.
+None.
 
 ## Rules that must always hold
 1. No face is cut: every face on every print is inside the safe box.
@@ -19,7 +15,8 @@
 7. No print is made below `min_resolution`.
 8. A sealed sheet is marked incomplete just when its order has prints held back, and gives their
    true number.
-9. No sheet carries two batches' prints, and each batch's sheets are consecutive.
+9. No sheet carries two batches' prints, and each batch's rush sheets are consecutive, as are its
+   other sheets.
 10. With bins, all of an open order's prints go to one bin that exists, and no other order's go
     there from its first sheet to its last.
 11. The packing list names exactly the sheets that carry an order's prints, and its `placed` and
@@ -40,12 +37,10 @@
   limits how far.
 - A crop sits in the middle of the positions that are safe. So it's centered if every position is,
   and otherwise shifts toward the faces.
-- Rush sheets come first, as far as rule 9 allows. Batches that print only rush orders lead, then
-  those that print both kinds, and then the rest. An order with nothing placed counts as neither.
-- Otherwise batches come in the order that the file first names them, even on an order that prints
-  nothing.
-- A batch, or a job that has none, is printed in two parts: its rush orders, and then the others.
-  The parts share no sheet and no round.
+- A batch, or a job that has none, is printed in two parts: its rush orders, and the others. The
+  parts share no sheet and no round.
+- Among the rush sheets, and again among the others, batches come in the order that the file first
+  names them, on any order, even one that prints nothing.
 - Within a part, sealed orders come first, in the order of the file and each on consecutive sheets.
   The shared sheets follow, and an open order may be spread over many of them.
 - With bins, each part's open orders go into rounds in the order of the file, `bins` at a time. An

@@ -13,34 +13,21 @@ pub data Group { batch: Name?, is_rush: Bool, round: Int? = none, items: List<Si
 // An order has its bin for one round. Both are numbered from 1.
 pub data Bin { round: Int, number: Int }
 
-// The items that a batch has to print, with those of its rush orders kept apart.
-type Batch { rush: Part = Part {}, ordinary: Part = Part {} }
+// The items that a batch has to print, either for its rush orders or for its others.
 type Part { sealed: Map<Text, List<Size>> = Map(), open: List<Size> = [] }
 
-fn Part.is_empty(self) -> Bool { @sealed.is_empty() and @open.is_empty() }
-
-// Rush sheets come first, but a batch is never split (rule 9 in NOTES.md). So a batch that has both
-// parts goes between those that are all rush and those that have none.
-fn Batch.rank(self) -> Int {
-  if @rush.is_empty() { 2 } else if @ordinary.is_empty() { 0 } else { 1 }
-}
-
-// Groups the items that have any copies to print. The batches come by rank and then in the order of
-// `batch_names`, each with its rush part first. A part has a group for each sealed order, and then
-// one for each round, or for all its open orders if there are no bins.
+// Groups the items that have any copies to print. The rush parts come first and then the others,
+// both in the order of `batch_names`. A part has a group for each sealed order, and then one for
+// each round, or for all its open orders if there are no bins.
 pub fn Grouping.of(
   items: [Item],
   copies: [Int],
   batch_names: [Name],
   bin_count: BinCount,
 ) -> Grouping {
-  var ranked = batches(items, copies, batch_names).entry_list()
-  ranked.sort_by_int(entry => entry.value.rank())
-
   var groups = List<Group>(), bins = Map<Text, Bin>(), round = 0
-  for MapEntry { key: name, value: batch } in ranked {
-    for is_rush in [true, false] {
-      part = if is_rush { batch.rush } else { batch.ordinary }
+  for is_rush in [true, false] {
+    for name, part in parts_by_batch(items, copies, batch_names, is_rush) {
       blank = Group { batch: name, is_rush, items: [] }
       for _, order in part.sealed { groups.push(Group { ..blank, items: order }) }
       if bin_count == 0 {
@@ -60,13 +47,12 @@ pub fn Grouping.of(
   Grouping { groups, bins }
 }
 
-fn batches(items: [Item], copies: [Int], names: [Name]) -> Map<Name?, Batch> {
-  var found = Map<Name?, Batch>()
-  for name in names { found[name] = Batch {} }
+fn parts_by_batch(items: [Item], copies: [Int], names: [Name], is_rush: Bool) -> Map<Name?, Part> {
+  var found = Map<Name?, Part>()
+  for name in names { found[name] = Part {} }
   for index, item in items {
-    if copies[index] == 0 { continue }
-    edit batch = found.get_or_insert(item.batch, Batch {})
-    edit part = if item.is_rush { batch.rush } else { batch.ordinary }
+    if copies[index] == 0 or item.is_rush != is_rush { continue }
+    edit part = found.get_or_insert(item.batch, Part {})
     if item.is_sealed {
       part.sealed.get_or_insert(item.order, []).push(index)
     } else {

@@ -80,7 +80,7 @@ pub fn Plan.new(paper: Paper, items: [Item], batch_names: [Name] = []) -> Plan {
   sheets = imposition.propose(paper, items, copies, groups)
   if not sheet.are_sound(sheets, paper, items, copies) { panic("the packer broke a rule") }
   if not sorting.are_batches_sound(sheets, items) { panic("the batches are mixed") }
-  if not sorting.is_rush_sound(sheets, items) { panic("a sheet is wrongly marked for rush") }
+  if not sorting.is_rush_sound(sheets, items) { panic("a rush print is out of place") }
   if not sorting.are_bins_sound(sheets, items, bins, paper.bins) { panic("the bins are mixed") }
   Plan { paper, items, decisions, sheets, bins }
 }

@@ -182,10 +182,10 @@ test "rush sheets come first, and batches keep the file's order among them and a
   expect batches_by_sheet("A? B! A!") == "A! B!"
 }
 
-test "a batch that rush orders would split moves up whole" {
-  expect batches_by_sheet("A B B!") == "B! B A"
-  expect batches_by_sheet("A! A B!") == "B! A! A"
-  expect batches_by_sheet("A B C C! B! D!") == "D! B! B C! C A"
+test "a batch's rush orders leave its others where they were" {
+  expect batches_by_sheet("A B B!") == "B! A B"
+  expect batches_by_sheet("A! A B!") == "A! B! A"
+  expect batches_by_sheet("A B C C! B! D!") == "B! C! D! A B C"
 }
 
 test "an order with nothing placed doesn't move its batch" {

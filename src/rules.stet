@@ -117,15 +117,20 @@ pub spec fn keeps_batch(page: SheetReport, orders: [Order]) -> Bool {
   }
 }
 
-// Rule 9. Between two sheets of a batch, there are only that batch's.
+// Rule 9. Between two rush sheets of a batch, there are only that batch's rush sheets, and likewise
+// for its others.
 pub spec fn keeps_batches_together(sheets: [SheetReport]) -> Bool {
   every last, page in sheets {
     every first in 0..last {
-      if page.batch is not none and sheets[first].batch == page.batch {
-        every between in first..last { sheets[between].batch == page.batch }
+      if page.batch is not none and are_in_one_part(sheets[first], page) {
+        every between in first..last { are_in_one_part(sheets[between], page) }
       }
     }
   }
+}
+
+spec fn are_in_one_part(a: SheetReport, b: SheetReport) -> Bool {
+  a.batch == b.batch and a.rush == b.rush
 }
 
 // Rule 10. With bins, an open order's print is in a round, and goes to a bin that exists. No other

@@ -2,24 +2,34 @@
 // the checks here are proved to accept nothing that breaks a rule.
 import ./grouping { Bin }
 import ./job { Item }
+import ./name { Name }
 import ./paper { BinCount }
 import ./sheet { Sheet }
 
-// Each print is on a sheet of its own batch, and each batch's sheets are consecutive.
+// A batch is printed in two parts: its rush sheets, and its others.
+fn part_of(page: Sheet) -> (Name, Bool)? { (try page.batch, page.is_rush) }
+
+// Each print is on a sheet of its own batch, and each part's sheets are consecutive.
 pub spec fn keeps_batches(sheets: [Sheet], items: [Item]) -> Bool {
-  are_consecutive(sheets.map(page => page.batch)) and every page in sheets {
+  are_consecutive(sheets.map(page => part_of(page))) and every page in sheets {
     every print in page.prints {
       items.get(print.item) is some(item) and item.batch == page.batch
     }
   }
 }
 
-// A print is on a rush sheet just when it's a rush order's.
+// A print is on a rush sheet just when it's a rush order's, and those sheets come first.
 pub spec fn keeps_rush(sheets: [Sheet], items: [Item]) -> Bool {
-  every page in sheets {
+  has_rush_first(sheets) and every page in sheets {
     every print in page.prints {
       items.get(print.item) is some(item) and item.is_rush == page.is_rush
     }
+  }
+}
+
+spec fn has_rush_first(sheets: [Sheet]) -> Bool {
+  every at, page in sheets {
+    every earlier in 0..at { sheets[earlier].is_rush or not page.is_rush }
   }
 }
 
@@ -67,14 +77,15 @@ pub spec fn are_consecutive<T: Exact>(labels: [T?]) -> Bool {
 pub fn are_batches_sound(sheets: [Sheet], items: [Item]) -> Bool {
   claim if result { keeps_batches(sheets, items) }
 
-  never_resumes(sheets.map(page => page.batch))
+  never_resumes(sheets.map(page => part_of(page)))
     and sheets.all(page => page.prints.all(print => items[print.item].batch == page.batch))
 }
 
 pub fn is_rush_sound(sheets: [Sheet], items: [Item]) -> Bool {
   claim if result { keeps_rush(sheets, items) }
 
-  sheets.all(page => page.prints.all(print => items[print.item].is_rush == page.is_rush))
+  sheets.map(page => if page.is_rush { 0 } else { 1 }).is_sorted()
+    and sheets.all(page => page.prints.all(print => items[print.item].is_rush == page.is_rush))
 }
 
 pub fn are_bins_sound(

@@ -27,6 +27,21 @@ test "a rush sheet with an ordinary print is refused, as is a rush print on an o
   expect not is_rush_sound([sheet_of([0])], items)
 }
 
+fn rushed(take page: Sheet) -> Sheet { Sheet { ..page, is_rush: true } }
+
+test "rush may split a batch in two, and no further" {
+  (a, b) = (sheet_of([], "A"), sheet_of([], "B"))
+  expect are_batches_sound([rushed(a), rushed(b), a, b], [])
+  expect not are_batches_sound([rushed(a), rushed(b), rushed(a), a], [])
+  expect not are_batches_sound([rushed(a), a, b, a], [])
+}
+
+test "a rush sheet after an ordinary one is refused" {
+  (a, b) = (sheet_of([], "A"), sheet_of([], "B"))
+  expect is_rush_sound([rushed(a), rushed(b), a, b], [])
+  expect not is_rush_sound([rushed(a), a, rushed(b), b], [])
+}
+
 fn in_round(round: Int, items: [Size]) -> Sheet { Sheet { ..sheet_of(items), round } }
 
 // There are two bins. Item 0 has the first in round 1, item 1 has `second`, and item 2 is sealed.

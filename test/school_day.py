@@ -210,27 +210,20 @@ def by_batch(orders):
     return [[order for order in orders.values() if order.get("batch") == name] for name in names]
 
 
-def splits_a_batch(batches):
-    runs = [batch for batch, _ in groupby(batches)]
+def splits_a_part(sheets):
+    runs = [part for part, _ in groupby((s.get("batch"), s.get("rush")) for s in sheets)]
     return len(runs) != len(set(runs))
 
 
 def expected_parts(photos, orders, floor):
-    """Each batch's rush orders and then each batch's others, unless that would split a batch."""
+    """Each batch's rush orders and then each batch's others."""
     printing = [
         [o for o in batch if held_copies(o, photos, floor) < ordered_copies(o)]
         for batch in by_batch(orders)
     ]
     rush = [[o for o in batch if o.get("rush")] for batch in printing]
     rest = [[o for o in batch if not o.get("rush")] for batch in printing]
-    if not splits_a_batch(order.get("batch") for order in sum(rush + rest, [])):
-        return rush + rest
-    pairs = list(zip(rush, rest))
-    return (
-        [first for first, second in pairs if not second]
-        + [part for pair in pairs if all(pair) for part in pair]
-        + [second for first, second in pairs if not first]
-    )
+    return rush + rest
 
 
 def expected_groups(photos, orders, floor, bins):
@@ -274,7 +267,7 @@ def check_sorting(photos, orders, floor=0, bins=0):
                           rush=group[0].get("rush") or None)
             sheets.append(sheet | without_none(labels))
     assert plan["sheets"] == sheets
-    assert not splits_a_batch(sheet.get("batch") for sheet in plan["sheets"])
+    assert not splits_a_part(plan["sheets"])
 
     rows = []
     carried = [{placed["order"] for placed in sheet["prints"]} for sheet in sheets]
