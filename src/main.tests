@@ -1157,3 +1157,27 @@ test "the rush sheets and then the others go by batch, as the file first names t
     }
   })
 }
+
+test "a photo with no faces listed is printed, with a warning" with scenarios {
+  photos: List<Text> = [
+    `{"id": "ann", "family": "Ames", "width": 6000, "height": 4000, "faces": []}`,
+  ]
+
+  with_job(paper_json, photos, [order_of("1001", "Ames", true, [eight_by_ten("ann")])], () => {
+    expect run_command("paper photos orders") == CommandResult {
+      stdout: """
+        Paper: 12 x 18 inches. Crops are in pixels.
+
+        Sheet 1, SEALED for order 1001, waste 136 square inches (63.0%)
+        order  family  photo  size    x     y     rotation  crop
+        1001   Ames    ann    8 x 10  0.25  0.25  0         3200 x 4000 at 1400, 0
+
+        Sheets: 1 (1 sealed)
+        Prints: 1 placed, 0 held back
+        Waste: 136 square inches (63.0%)
+
+        """,
+      stderr: "impose: warning: photo ann has no faces listed, so check its crop\n",
+    }
+  })
+}
