@@ -1181,3 +1181,69 @@ test "a photo with no faces listed is printed, with a warning" with scenarios {
     }
   })
 }
+
+// Jobs with three photos, so that lines often name the same one.
+type PhotoNumber = Int where 0 <= it < 3
+type FewCopies = Int where 0 <= it <= 2
+data DrawnPhoto { has_face: Bool }
+data DrawnLine { photo: PhotoNumber, is_too_large: Bool, quantity: FewCopies }
+type DrawnLines = List<DrawnLine> where it.size <= 5
+data DrawnOrder { is_sealed: Bool, is_rush: Bool, lines: DrawnLines }
+type DrawnOrders = List<DrawnOrder> where it.size <= 4
+
+// Neither is in the order of the alphabet.
+const photo_ids: List<Text> = ["cy", "ann lee", "bo"]
+const order_ids: List<Text> = ["7", "3", "9", "1"]
+
+fn DrawnLine.is_placed(self) -> Bool { @quantity > 0 and not @is_too_large }
+
+fn DrawnPhoto.written(self, id: Str) -> Text {
+  faces = if @has_face { `{"x": 180, "y": 280, "width": 40, "height": 40}` } else { "" }
+  """
+    \{"id": "{id}", "family": "Ames", "width": 400, "height": 600, "faces": [{faces}]}
+    """
+}
+
+fn DrawnOrder.written(self, id: Str) -> Text {
+  prints = @lines.map(line => if line.is_too_large {
+    too_large(photo_ids[line.photo], line.quantity)
+  } else {
+    five_by_sevens(photo_ids[line.photo], line.quantity)
+  })
+
+  with_rush("{@is_rush}", order_of(id, "Ames", @is_sealed, prints))
+}
+
+fn expected_warnings(photos: [DrawnPhoto], orders: [DrawnOrder]) -> List<Text> {
+  var warnings = List<Text>()
+  for number, photo in photos {
+    is_printed =
+      orders.any(order => order.lines.any(line => line.photo == number and line.is_placed()))
+    if is_printed and not photo.has_face {
+      warnings.push("photo {photo_ids[number]} has no faces listed, so check its crop")
+    }
+  }
+
+  warnings
+}
+
+test "any job gets just the warnings that its placed prints call for, before the held count" (
+  photos: [DrawnPhoto; 3],
+  orders: DrawnOrders,
+  as_json: Bool,
+) with scenarios {
+  var messages = expected_warnings(photos, orders).map(warning => "impose: warning: {warning}\n")
+  held = orders.flat_map(order => order.lines).filter(line => line.is_too_large)
+  count = held.sum(line => line.quantity)
+  if count > 0 {
+    messages.push("impose: {count.with_noun("print is", "prints are")} held back\n")
+  }
+
+  written_photos = List.filled_by(photos.size, at => photos[at].written(photo_ids[at]))
+  written_orders = List.filled_by(orders.size, at => orders[at].written(order_ids[at]))
+  with_job(small_paper, written_photos, written_orders, () => {
+    done = run_command(if as_json { "--json paper photos orders" } else { "paper photos orders" })
+    expect done.stderr == messages.join("")
+    expect done.exit_code == if count > 0 { 1 } else { 0 }
+  })
+}
