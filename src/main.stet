@@ -124,6 +124,7 @@ fn main() -> u8 {
     return output_lost
   }
 
+  for warning in summary.warnings { complain("warning: {warning.message()}") }
   if summary.held_back.is_empty() { return 0 }
   complain("{summary.totals.held_back.with_noun("print is", "prints are")} held back")
   some_held_back

@@ -8,6 +8,7 @@ import ./plan { Plan }
 import ./report { HeldPrint, PlacedPrint, Report, SheetReport }
 import ./rules
 import ./sheet { Placement, Sheet }
+import ./warning
 
 pub fn run(paper: Paper, photos: [Photo], orders: [Order], with_packing_list: Bool) -> Report
     fails job.Mistakes {
@@ -96,6 +97,7 @@ pub fn run(paper: Paper, photos: [Photo], orders: [Order], with_packing_list: Bo
   }
 
   proof bins_are_private(summary, plan)
+  summary.warnings = warning.list(plan, photos)
   if with_packing_list {
     summary.packing_list = packing_list.rows(orders, summary.sheets, summary.held_back)
   }

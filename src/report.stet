@@ -7,6 +7,7 @@ import ./measure { Length, Measure }
 import ./paper { Paper, Unit }
 import ./plan { Decision, HoldReason, Plan }
 import ./sheet { Placement, Sheet }
+import ./warning { Warning }
 
 pub data Report {
   unit: Unit,
@@ -16,9 +17,10 @@ pub data Report {
   held_back: List<HeldPrint>,
   packing_list: List<PackingRow>? = none,  // only if it's asked for
   totals: Totals,
+  warnings: List<Warning> = [],
 }
 
-Report is Json
+Report is Json { skip warnings }  // They go to standard error.
 
 pub data SheetReport {
   number: Int,

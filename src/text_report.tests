@@ -63,8 +63,10 @@ test "all of a report can be read back from its text" (generated: Report) {
     }
   }
 
-  // A packing list with no rows is left out.
+  // A packing list with no rows is left out, and so are the warnings.
   text = render(report)
+  report.warnings = []
+  expect render(report) == text
   if report.packing_list is some([]) { report.packing_list = none }
   expect read_report(text) == report
 }
