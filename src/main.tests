@@ -1182,6 +1182,33 @@ test "a photo with no faces listed is printed, with a warning" with scenarios {
   })
 }
 
+test "an open order gets another family's portrait, with a warning" with scenarios {
+  prints = [eight_by_ten("bo"), prints_of("ann", "20", "30", 1)]
+  parts = [
+    `{"unit":"inches","sheet_width":12.00000,"sheet_height":18.00000,"sheets":[`,
+    `{"number":1,"waste":{"area":136.00,"percent":63.0},"prints":[`,
+    `{"order":"1001","family":"Ames","photo":"bo","width":8.00000,"height":10.00000,`,
+    `"x":0.25000,"y":0.25000,"rotation":0,`,
+    `"crop":{"x":0.000,"y":418.750,"width":4000.000,"height":5000.000},"zoomed":false}]}],`,
+    `"held_back":[{"order":"1001","family":"Ames","photo":"ann","width":20.00000,`,
+    `"height":30.00000,"quantity":1,"reason":"too_large"}],`,
+    `"totals":{"sheets":1,"sealed_sheets":0,"prints":1,"held_back":1,`,
+    `"waste":{"area":136.00,"percent":63.0}}}`,
+  ]
+
+  with_job(paper_json, four_pupils, [order_of("1001", "Ames", false, prints)], () => {
+    expect run_command("--json paper photos orders") == CommandResult {
+      exit_code: 1,
+      stdout: parts.join("") + "\n",
+      stderr: """
+        impose: warning: order 1001 gets photo bo, which is another family's
+        impose: 1 print is held back
+
+        """,
+    }
+  })
+}
+
 // Jobs with three photos, so that lines often name the same one.
 type PhotoNumber = Int where 0 <= it < 3
 type FewCopies = Int where 0 <= it <= 2
