@@ -1212,10 +1212,12 @@ test "an open order gets another family's portrait, with a warning" with scenari
 // Jobs with three photos, so that lines often name the same one.
 type PhotoNumber = Int where 0 <= it < 3
 type FewCopies = Int where 0 <= it <= 2
-data DrawnPhoto { has_face: Bool }
+type Family = ames | berg
+type Mark = owned_by(Family) | of_class | unmarked
+data DrawnPhoto { has_face: Bool, mark: Mark }
 data DrawnLine { photo: PhotoNumber, is_too_large: Bool, quantity: FewCopies }
 type DrawnLines = List<DrawnLine> where it.size <= 5
-data DrawnOrder { is_sealed: Bool, is_rush: Bool, lines: DrawnLines }
+data DrawnOrder { family: Family, wants_seal: Bool, is_rush: Bool, lines: DrawnLines }
 type DrawnOrders = List<DrawnOrder> where it.size <= 4
 
 // Neither is in the order of the alphabet.
@@ -1226,19 +1228,28 @@ fn DrawnLine.is_placed(self) -> Bool { @quantity > 0 and not @is_too_large }
 
 fn DrawnPhoto.written(self, id: Str) -> Text {
   faces = if @has_face { `{"x": 180, "y": 280, "width": 40, "height": 40}` } else { "" }
+  mark = match @mark {
+    :owned_by(family) => `"family": "` + family.name + `",`
+    :of_class => `"class_picture": true,`
+    :unmarked => ""
+  }
+
   """
-    \{"id": "{id}", "family": "Ames", "width": 400, "height": 600, "faces": [{faces}]}
+    \{"id": "{id}", {mark} "width": 400, "height": 600, "faces": [{faces}]}
     """
 }
 
-fn DrawnOrder.written(self, id: Str) -> Text {
+// An order is sealed only if it may be, since the job would otherwise be refused.
+fn DrawnOrder.written(self, id: Str, photos: [DrawnPhoto]) -> Text {
   prints = @lines.map(line => if line.is_too_large {
     too_large(photo_ids[line.photo], line.quantity)
   } else {
     five_by_sevens(photo_ids[line.photo], line.quantity)
   })
 
-  with_rush("{@is_rush}", order_of(id, "Ames", @is_sealed, prints))
+  marks = @lines.map(line => photos[line.photo].mark)
+  is_sealed = @wants_seal and marks.all(mark => mark == :of_class or mark == :owned_by(@family))
+  with_rush("{@is_rush}", order_of(id, @family.name, is_sealed, prints))
 }
 
 fn expected_warnings(photos: [DrawnPhoto], orders: [DrawnOrder]) -> List<Text> {
@@ -1248,6 +1259,18 @@ fn expected_warnings(photos: [DrawnPhoto], orders: [DrawnOrder]) -> List<Text> {
       orders.any(order => order.lines.any(line => line.photo == number and line.is_placed()))
     if is_printed and not photo.has_face {
       warnings.push("photo {photo_ids[number]} has no faces listed, so check its crop")
+    }
+  }
+
+  for at, order in orders {
+    for line in order.lines {
+      if line.is_placed()
+          and photos[line.photo].mark is :owned_by(owner)
+          and owner != order.family {
+        warnings.push_unique(
+          "order {order_ids[at]} gets photo {photo_ids[line.photo]}, which is another family's"
+        )
+      }
     }
   }
 
@@ -1267,7 +1290,7 @@ test "any job gets just the warnings that its placed prints call for, before the
   }
 
   written_photos = List.filled_by(photos.size, at => photos[at].written(photo_ids[at]))
-  written_orders = List.filled_by(orders.size, at => orders[at].written(order_ids[at]))
+  written_orders = List.filled_by(orders.size, at => orders[at].written(order_ids[at], photos))
   with_job(small_paper, written_photos, written_orders, () => {
     done = run_command(if as_json { "--json paper photos orders" } else { "paper photos orders" })
     expect done.stderr == messages.join("")

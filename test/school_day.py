@@ -76,7 +76,27 @@ def run(photos, orders, floor, bins=0, flags=()):
     done = subprocess.run([os.environ["PROGRAM"], "--json", *flags, *files], capture_output=True)
     is_short = any(held_copies(order, photos, floor) for order in orders.values())
     assert done.returncode == (1 if is_short else 0), done.stderr
+    messages = done.stderr.decode().splitlines()
+    if is_short:
+        assert messages.pop().endswith("held back"), done.stderr
+    assert messages == [f"impose: warning: {w}" for w in expected_warnings(photos, orders, floor)]
     return done.stdout
+
+
+def expected_warnings(photos, orders, floor):
+    placed = dict.fromkeys(
+        (order["id"], line["photo"])
+        for order in orders.values()
+        for line in order["prints"]
+        if line["quantity"] and not reason_to_hold(line, photos[line["photo"]], floor)
+    )
+    printed = {photo for _, photo in placed}
+    for photo in photos:
+        if photo in printed and not photos[photo]["faces"]:
+            yield f"photo {photo} has no faces listed, so check its crop"
+    for order, photo in placed:
+        if photos[photo].get("family") not in [None, orders[order]["family"]]:
+            yield f"order {order} gets photo {photo}, which is another family's"
 
 
 def largest_safe_scale(line, photo):
