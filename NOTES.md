@@ -25,6 +25,7 @@ None.
     sheet.
 13. Making an order rush changes no crop, and nothing in what's held back.
 14. Every rush sheet comes before every other sheet.
+15. A warning is given just when a placed print calls for it.
 
 ## Other rules that a user would notice
 - An 8 x 10 is never made as a 10 x 8: a size is the picture's width and then its height, as
@@ -56,7 +57,10 @@ None.
 - Ids, families and batches are compared exactly as they're written.
 - A `batch` of `null` is no batch, but a `rush` of `null` is refused. `bins` is written without a
   point, so `24.0` is refused.
-- An open order may ask for any photo, marked or not, since its prints are sorted by hand.
+- An open order may ask for any photo, marked or not, since its prints are sorted by hand. Another
+  family's gets a warning.
+- A photo with no faces listed gets its warning even if its crop trims nothing.
+- If the plan couldn't be written, that's the only message: no warnings and no held count follow.
 - A line with a quantity of 0 prints nothing and isn't reported, but a mistake in it still
   refuses the job.
 - The same files always give the same plan.
