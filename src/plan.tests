@@ -1,3 +1,4 @@
+import ./job { Quantity }
 import ./measure { Length, Margin, PrintSize }
 import ./paper { Resolution, Unit }
 import ./photo { Extent, Face, Photo }
@@ -96,6 +97,18 @@ test "letter paper goes as far whether it's called 8.5 x 11 or 11 x 8.5" {
   expect Plan.new(sideways, items).sheets.size <= 176
   expect Plan.new(upright, items).sheets.size <= 176
 }
+
+type Package = List<(Length, Length, Quantity)>
+
+fn sheets_for_package(width: Length, height: Length, package: Package) -> Int {
+  items = package.map(line => sealed(item("a", line.0, line.1, line.2)))
+  Plan.new(Paper { ..twelve_by_eighteen, width, height }, items).sheets.size
+}
+
+expect sheets_for_package(13, 19, [(5, 7, 4), (2.5, 3.5, 8)]) == 1
+expect sheets_for_package(11, 14, [(2.5, 3.5, 12), (2, 3, 4)]) == 1
+expect sheets_for_package(13, 19, [(5, 7, 6), (4, 6, 8)]) == 2
+expect sheets_for_package(12, 18, [(10, 13, 2), (2.5, 3.5, 4), (2, 3, 8)]) == 2
 
 test "the largest lengths don't overflow" {
   paper = Paper { ..twelve_by_eighteen, width: 10_000, height: 10_000, edge_margin: 0, gap: 10_000 }
