@@ -26,6 +26,7 @@ None.
 13. Making an order rush changes no crop, and nothing in what's held back.
 14. Every rush sheet comes before every other sheet.
 15. A warning is given just when a placed print calls for it.
+16. No job takes more sheets than the packer's search alone would give it.
 
 ## Other rules that a user would notice
 - An 8 x 10 is never made as a 10 x 8: a size is the picture's width and then its height, as
@@ -47,6 +48,9 @@ None.
 - With bins, each part's open orders go into rounds in the order of the file, `bins` at a time. An
   order with nothing placed takes no bin. Rounds share no sheets, and are numbered through the plan.
 - Each round is laid out as if its orders were the whole job. Without bins, so is each part.
+- Toward the limit of three sizes for the fewest sheets, an 8 x 10 and a 10 x 8 count as one. A
+  straight cut runs down a strip that's a whole `gap` wide. The search's layout stays unless another
+  saves a sheet.
 - The packing list has a row for each order that asks for a print, by batch as the file first names
   them and then in the order of the file. The held list is in the order of the file, whatever the
   batches. Rush moves no row of either.

@@ -1,4 +1,5 @@
 // Packs rectangles onto as few sheets as it can. It knows nothing of photos, orders or margins.
+import ./exhaustive
 import ./layout { Block, Effort, Piece, Shape }
 
 pub data Demand { shape: Shape, count: Int } where count > 0
@@ -12,8 +13,23 @@ const search_rounds = 30
 
 // Places exactly what's demanded. Every shape has to fit on the sheet, one way or the other.
 //
-// A search favors rows over columns, so it's made with the sheet each way round.
+// A small demand takes the fewest sheets that straight cuts allow.
 pub fn pack(sheet: Shape, demands: [Demand]) -> List<Run> {
+  // The search's layout is only given up to save a sheet.
+  claim result == search_both_ways(sheet, demands)
+    or sheet_count(result) < sheet_count(search_both_ways(sheet, demands))
+
+  runs = search_both_ways(sheet, demands)
+  wanted = demands.map(demand => demand.count)
+  if not exhaustive.is_small_enough(wanted) or is_unbeatable(runs, sheet, demands) { return runs }
+
+  shapes = demands.map(demand => demand.shape)
+  fewer = exhaustive.pack(sheet, shapes, wanted, sheet_count(runs) - 1) else return runs
+  fewer.map(blocks => Run { blocks, sheets: 1 })
+}
+
+// A search favors rows over columns, so it's made with the sheet each way round.
+fn search_both_ways(sheet: Shape, demands: [Demand]) -> List<Run> {
   runs = search(sheet, demands)
   if is_unbeatable(runs, sheet, demands) { return runs }
 
