@@ -4,18 +4,29 @@ import ./grouping { Group }
 import ./job { Item }
 import ./layout { Block, Shape }
 import ./measure { Measure, PrintSize }
-import ./packing { Demand }
+import ./packing { Demand, Run }
 import ./paper { Paper }
 import ./sheet { Placement, Sheet }
 
 // Proposes sheets with `copies[i]` prints of item i, which has to fit on the paper if any are asked
 // for. The groups follow one another, and share no sheets.
 pub fn propose(paper: Paper, items: [Item], copies: [Int], groups: [Group]) -> List<Sheet> {
-  groups.flat_map(group => impose(paper, items, copies, group))
+  var layouts = Layouts()
+  groups.flat_map(group => impose(paper, items, copies, group, edit layouts))
 }
 
+// What's been packed on this paper so far. Many orders are for the same package, and packing it
+// again would give the same runs.
+type Layouts = Map<List<Demand>, List<Run>>
+
 // Lays out a group of items that may share sheets.
-fn impose(paper: Paper, items: [Item], copies: [Int], group: Group) -> List<Sheet> {
+fn impose(
+  paper: Paper,
+  items: [Item],
+  copies: [Int],
+  group: Group,
+  edit layouts: Layouts,
+) -> List<Sheet> {
   // For each shape, the prints that need a place, as indexes of items. The next one is the last.
   var waiting = Map<Shape, List<Size>>()
   for index in reverse group.items {
@@ -26,9 +37,10 @@ fn impose(paper: Paper, items: [Item], copies: [Int], group: Group) -> List<Shee
   demands = waiting.map((shape, prints) => Demand { shape, count: prints.size })
   var queues = waiting.values()
   usable = PrintSize { width: paper.usable_width(), height: paper.usable_height() }
+  runs = layouts.get_or_insert_by(demands, () => packing.pack(padded(usable, paper), demands))
 
   var sheets = List<Sheet>()
-  for run in packing.pack(padded(usable, paper), demands) {
+  for run in runs {
     for _ in 0..run.sheets {
       var prints = List<Placement>()
       for block in run.blocks {

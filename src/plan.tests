@@ -110,6 +110,25 @@ expect sheets_for_package(11, 14, [(2.5, 3.5, 12), (2, 3, 4)]) == 1
 expect sheets_for_package(13, 19, [(5, 7, 6), (4, 6, 8)]) == 2
 expect sheets_for_package(12, 18, [(10, 13, 2), (2.5, 3.5, 4), (2, 3, 8)]) == 2
 
+// Where each of an order's prints lies, sheet by sheet.
+fn places_of(order: Str, items: [Item]) -> List<Text> {
+  Plan.new(twelve_by_eighteen, items).sheets
+    .filter(page => items[page.prints[0].item].order == order)
+    .map(
+      page => "{page.prints.map(print => (items[print.item].size, print.x, print.y, print.is_turned))}"
+    )
+}
+
+test "a package is laid out as it would be alone, even after the same one or one like it" {
+  earlier = [sealed(item("a", 5, 7, 3)), sealed(item("a", 4, 6, 5))]
+  (large, small) = (
+    sealed(item("b", 5, 7, each(3, 4))),
+    sealed(each(item("b", 4, 6, 5), item("b", 6, 4, 5), item("b", 4, 5, 5))),
+  )
+  later: List<Item> = if each(true, false) { [large, small] } else { [small, large] }
+  expect places_of("b", earlier + later) == places_of("b", later)
+}
+
 test "the largest lengths don't overflow" {
   paper = Paper { ..twelve_by_eighteen, width: 10_000, height: 10_000, edge_margin: 0, gap: 10_000 }
   no_faces = Frozen.of(Photo { id: "logo", width: 1, height: 1, faces: [] })
