@@ -1297,3 +1297,28 @@ test "any job gets just the warnings that its placed prints call for, before the
     expect done.exit_code == if count > 0 { 1 } else { 0 }
   })
 }
+
+test "a batch with a space after it isn't taken for another class" with scenarios {
+  orders = [
+    in_batch("3B", order_of("1001", "Ames", true, [eight_by_ten("ann")])),
+    in_batch("1A", order_of("1002", "Berg", true, [eight_by_ten("bo")])),
+    in_batch("3B ", order_of("1003", "Cole", true, [eight_by_ten("cy")])),
+  ]
+
+  with_job(paper_json, four_pupils, orders, () => {
+    expect run_command("paper photos orders") == CommandResult {
+      exit_code: 2,
+      stderr: `impose: orders: "[2].batch": can't begin or end with a space` + "\n",
+    }
+  })
+}
+
+test "an id with a no-break space before it isn't taken for another order" with scenarios {
+  orders = ["1001", `\u00a01001`].map(id => order_of(id, "Ames", true, [eight_by_ten("ann")]))
+  with_job(paper_json, four_pupils, orders, () => {
+    expect run_command("paper photos orders") == CommandResult {
+      exit_code: 2,
+      stderr: `impose: orders: "[1].id": can't begin or end with a space` + "\n",
+    }
+  })
+}
