@@ -1322,3 +1322,70 @@ test "an id with a no-break space before it isn't taken for another order" with 
     }
   })
 }
+
+// Unicode's white space, as JSON writes it: the spaces, and then the tab and the line breaks.
+const spaces: List<Text> = [
+  " ",
+  `\u00a0`,
+  `\u1680`,
+  `\u2000`,
+  `\u2001`,
+  `\u2002`,
+  `\u2003`,
+  `\u2004`,
+  `\u2005`,
+  `\u2006`,
+  `\u2007`,
+  `\u2008`,
+  `\u2009`,
+  `\u200a`,
+  `\u202f`,
+  `\u205f`,
+  `\u3000`,
+]
+
+const breaks: List<Text> = [`\t`, `\n`, `\u000b`, `\f`, `\r`, `\u0085`, `\u2028`, `\u2029`]
+
+// Every field that holds a name.
+table NameField | place: Str {
+  photo_id      | `photos: "[0].id"`
+  photo_family  | `photos: "[0].family"`
+  order_id      | `orders: "[0].id"`
+  order_family  | `orders: "[0].family"`
+  batch         | `orders: "[0].batch"`
+  line_photo    | `orders: "[0].prints[0].photo"`
+}
+
+// A job with one print, whose names are given by `name_in`.
+fn with_names(name_in: fn(NameField) -> Text, scene: fn()) {
+  photo = portrait("\"id\": \"{name_in(:photo_id)}\", \"family\": \"{name_in(:photo_family)}\"")
+  prints = [eight_by_ten(name_in(:line_photo))]
+  order = order_of(name_in(:order_id), name_in(:order_family), true, prints)
+  with_job(paper_json, [photo], [in_batch(name_in(:batch), order)], scene)
+}
+
+test "no name may begin or end with any white space" with scenarios {
+  (field, space) = (each(NameField.all), each(spaces + breaks))
+  stray = each("{space}Núñez", "李{space}")
+  with_names(
+    other => if other == field { stray } else { "plain" },
+    () => {
+      expect run_command("paper photos orders") == CommandResult {
+        exit_code: 2,
+        stderr: "impose: {field.place}: can't begin or end with a space\n",
+      }
+    },
+  )
+}
+
+// In UTF-8, à ends with the same byte as a no-break space. Malayalam can end a word with a joiner.
+test "any name may have spaces inside it, and end with what isn't one" with scenarios {
+  name = "De{each(spaces)}Witt" + each("", "à", `\u0d28\u0d4d\u200d`)
+  with_names(
+    _ => name,
+    () => {
+      done = run_command("paper photos orders")
+      expect done.exit_code == 0 and done.stderr == ""
+    },
+  )
+}
