@@ -55,9 +55,12 @@ None.
   them and then in the order of the file. The held list is in the order of the file, whatever the
   batches. Rush moves no row of either.
 - One mistake refuses the whole job: an unknown field, a face outside its photo, a class picture
-  with a `family` (ordered or not), a name that's blank or has control characters, a repeated id, an
-  order for a photo that isn't listed or that it may not have, or an order with no batch when
-  another has one.
+  with a `family` (ordered or not), a name that's blank, has control characters or begins or ends
+  with white space, a repeated id, an order for a photo that isn't listed or that it may not have, or
+  an order with no batch when another has one.
+- White space is what Unicode calls so. That takes in tabs and line breaks, but not zero-width
+  characters, which some scripts need at the end of a word. A name that's all white space is refused
+  as blank.
 - Ids, families and batches are compared exactly as they're written.
 - A `batch` of `null` is no batch, but a `rush` of `null` is refused. `bins` is written without a
   point, so `24.0` is refused.
