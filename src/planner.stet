@@ -8,7 +8,7 @@ import ./plan { Plan }
 import ./report { HeldPrint, PlacedPrint, Report, SheetReport }
 import ./rules
 import ./sheet { Placement, Sheet }
-import ./warning
+import ./warning { Warning }
 
 pub fn run(paper: Paper, photos: [Photo], orders: [Order], with_packing_list: Bool) -> Report
     fails job.Mistakes {
@@ -67,6 +67,12 @@ pub fn run(paper: Paper, photos: [Photo], orders: [Order], with_packing_list: Bo
   }
 
   claim if succeeds {
+    every given: Warning {
+      result.warnings.has(given) == rules.is_called_for(given, result.sheets, photos)
+    }
+  }
+
+  claim if succeeds {
     any source: Plan {
       is_plan_for(source, paper, photos, orders) and result.describes(source)
     }
@@ -98,6 +104,12 @@ pub fn run(paper: Paper, photos: [Photo], orders: [Order], with_packing_list: Bo
 
   proof bins_are_private(summary, plan)
   summary.warnings = warning.list(plan, photos)
+  prove every given: Warning {
+    summary.warnings.has(given) == rules.is_called_for(given, summary.sheets, photos)
+  } by {
+    warning_is_on_sheets(given, summary, plan, photos)
+  }
+
   if with_packing_list {
     summary.packing_list = packing_list.rows(orders, summary.sheets, summary.held_back)
   }
@@ -142,6 +154,48 @@ proof fn bins_are_private(summary: Report, plan: Plan) {
     every print in page.prints {
       print.bin == plan.bins.get(print.order)?.number
         and page.round == plan.bins.get(print.order)?.round
+    }
+  }
+}
+
+// An item that isn't held has a print on some sheet.
+proof fn warning_is_on_sheets(given: Warning, summary: Report, plan: Plan, photos: [Photo]) {
+  require summary.describes(plan), job.are_distinct(photos.map(photo => photo.id))
+  require every item in plan.items { photos.has(item.photo.value) and item.quantity > 0 }
+  claim rules.is_called_for(given, summary.sheets, photos) == any index, item in plan.items {
+    plan.decisions[index] is :print(_) and given.is_about(item.order, item.family, item.photo)
+  }
+
+  prove every item in plan.items {
+    every photo in photos {
+      if photo.id == item.photo.id { photo == item.photo.value }
+    }
+  }
+
+  prove every index, decision in plan.decisions {
+    if decision is :print(_) {
+      any page in plan.sheets {
+        any place in page.prints { place.item == index }
+      }
+    }
+  }
+
+  prove every index, item in plan.items {
+    if plan.decisions[index] is :print(_) {
+      any page in summary.sheets {
+        any print in page.prints {
+          (print.order, print.family, print.photo) == (item.order, item.family, item.photo.id)
+        }
+      }
+    }
+  }
+
+  prove every page in summary.sheets {
+    every print in page.prints {
+      any index, item in plan.items {
+        plan.decisions[index] is :print(_)
+          and (print.order, print.family, print.photo) == (item.order, item.family, item.photo.id)
+      }
     }
   }
 }

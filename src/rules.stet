@@ -7,6 +7,7 @@ import ./measure { PrintSize }
 import ./paper { Paper }
 import ./photo { Photo }
 import ./report { HeldPrint, PackingRow, PlacedPrint, Report, SheetReport }
+import ./warning { Warning }
 
 // Rules 1, 6 and 7. The crop is the largest safe one and has enough pixels, and rounding it costs
 // no part of a face.
@@ -229,6 +230,17 @@ pub spec fn puts_rush_first(sheets: [SheetReport]) -> Bool {
   every at, page in sheets {
     every earlier in 0..at {
       if page.rush { sheets[earlier].rush }
+    }
+  }
+}
+
+// Rule 15. Some print on the sheets calls for this warning.
+pub spec fn is_called_for(given: Warning, sheets: [SheetReport], photos: [Photo]) -> Bool {
+  any page in sheets {
+    any print in page.prints {
+      any photo in photos {
+        photo.id == print.photo and given.is_about(print.order, print.family, photo)
+      }
     }
   }
 }
