@@ -4,29 +4,27 @@
 None.
 
 ## Rules that must always hold
-1. No face is cut: every face on every print is inside the safe box.
-2. A print is held back only if the paper can't hold it, no crop keeps its faces safe, or no safe
-   crop reaches the paper file's `min_resolution`. The technician is always told.
+1. No face is cut and no picture is stretched: every crop lies inside its photo, has its print's
+   shape, and keeps every face inside the safe box.
+2. A print is held back just when the paper can't hold it, no crop keeps its faces safe, or no safe
+   crop reaches the paper file's `min_resolution`. So none is made below that floor. The technician
+   is always told.
 3. A sealed order's sheets never carry another family's picture: every picture on them is marked as
    that family's or as a class picture.
-4. Every other print appears exactly as many times as it was ordered, at the size ordered.
+4. Every print that isn't held back appears exactly as many times as it was ordered, at the size
+   ordered.
 5. No two prints overlap, and each keeps the cutting margins from its neighbors and the sheet's edge.
-6. No picture is stretched, and no crop reaches outside its photo.
-7. No print is made below `min_resolution`.
-8. A sealed sheet is marked incomplete just when its order has prints held back, and gives their
+6. A sealed sheet is marked incomplete just when its order has prints held back, and gives their
    true number.
-9. No sheet carries two batches' prints, and each batch's rush sheets are consecutive, as are its
-   other sheets.
-10. With bins, all of an open order's prints go to one bin that exists, and no other order's go
-    there from its first sheet to its last.
-11. The packing list names exactly the sheets that carry an order's prints, and its `placed` and
+7. No sheet carries two batches' prints. A sheet marked rush carries only rush orders' prints, and
+   no other sheet carries any. Every rush sheet comes before every other sheet. Among the rush
+   sheets, and again among the others, each batch's are consecutive.
+8. Making an order rush changes no crop, and nothing in what's held back.
+9. With bins, all of an open order's prints go to one bin that exists, and no other order's go there
+   from its first sheet to its last.
+10. The packing list names exactly the sheets that carry an order's prints, and its `placed` and
     `held` are true and add up to what was ordered.
-12. A sheet marked rush carries only rush orders' prints, and every rush order's print is on such a
-    sheet.
-13. Making an order rush changes no crop, and nothing in what's held back.
-14. Every rush sheet comes before every other sheet.
-15. A warning is given just when a placed print calls for it.
-16. No job takes more sheets than the packer's search alone would give it.
+11. A warning is given just when a placed print calls for it.
 
 ## Other rules that a user would notice
 - An 8 x 10 is never made as a 10 x 8: a size is the picture's width and then its height, as

@@ -130,7 +130,7 @@ spec fn HeldPrint.describes(self, item: Item, decision: Decision) -> Bool {
     and decision == :hold(@reason)
 }
 
-// Rule 8 in NOTES.md. A sheet is marked just when it's sealed for an order that has prints in the
+// Rule 6 in NOTES.md. A sheet is marked just when it's sealed for an order that has prints in the
 // held list, and gives their number.
 pub spec fn SheetReport.tells_missing(self, held_back: [HeldPrint]) -> Bool {
   order = @sealed_for else return @missing is none

@@ -9,7 +9,7 @@ import ./photo { Photo }
 import ./report { HeldPrint, PackingRow, PlacedPrint, Report, SheetReport }
 import ./warning { Warning }
 
-// Rules 1, 6 and 7. The crop is the largest safe one and has enough pixels, and rounding it costs
+// Rules 1 and 2. The crop is the largest safe one and has enough pixels, and rounding it costs
 // no part of a face.
 pub spec fn is_cropped_safely(print: PlacedPrint, paper: Paper, photos: [Photo]) -> Bool {
   size = PrintSize { width: print.width, height: print.height }
@@ -111,14 +111,14 @@ spec fn bottom(print: PlacedPrint) -> Int {
   print.y.units + if print.rotation == 90 { print.width.units } else { print.height.units }
 }
 
-// Rule 9. A sheet names the batch of every order on it, so it can't carry two.
+// Rule 7. A sheet names the batch of every order on it, so it can't carry two.
 pub spec fn keeps_batch(page: SheetReport, orders: [Order]) -> Bool {
   every print in page.prints {
     any order in orders { order.id == print.order and order.batch == page.batch }
   }
 }
 
-// Rule 9. Between two rush sheets of a batch, there are only that batch's rush sheets, and likewise
+// Rule 7. Between two rush sheets of a batch, there are only that batch's rush sheets, and likewise
 // for its others.
 pub spec fn keeps_batches_together(sheets: [SheetReport]) -> Bool {
   every last, page in sheets {
@@ -134,7 +134,7 @@ spec fn are_in_one_part(a: SheetReport, b: SheetReport) -> Bool {
   a.batch == b.batch and a.rush == b.rush
 }
 
-// Rule 10. With bins, an open order's print is in a round, and goes to a bin that exists. No other
+// Rule 9. With bins, an open order's print is in a round, and goes to a bin that exists. No other
 // print has either.
 pub spec fn has_bins(page: SheetReport, orders: [Order], paper: Paper) -> Bool {
   every print in page.prints {
@@ -149,7 +149,7 @@ pub spec fn has_bins(page: SheetReport, orders: [Order], paper: Paper) -> Bool {
   }
 }
 
-// Rule 10, as whoever sorts the prints sees it. Any two prints of an order go to the same bin in
+// Rule 9, as whoever sorts the prints sees it. Any two prints of an order go to the same bin in
 // the same round, and nobody else's go there in between.
 pub spec fn keeps_bins_private(sheets: [SheetReport]) -> Bool {
   every last in 0..sheets.size {
@@ -173,7 +173,7 @@ pub spec fn leaves_bin_to(owner: PlacedPrint, page: SheetReport) -> Bool {
   }
 }
 
-// Rule 11. The packing list has one row for each order that asks for any prints, and no others.
+// Rule 10. The packing list has one row for each order that asks for any prints, and no others.
 // Each row agrees with the rest of the report, and accounts for all that was ordered.
 pub spec fn lists_orders(rows: [PackingRow], summary: Report, orders: [Order]) -> Bool {
   has_row_for_each(rows, orders) and every row in rows {
@@ -218,14 +218,14 @@ pub spec fn is_sorted_to(order: Text, round: Int?, bin: Int?, sheets: [SheetRepo
   }
 }
 
-// Rule 12. A sheet is marked rush just when each order on it is rush, so it can't carry both kinds.
+// Rule 7. A sheet is marked rush just when each order on it is rush, so it can't carry both kinds.
 pub spec fn keeps_rush(page: SheetReport, orders: [Order]) -> Bool {
   every print in page.prints {
     any order in orders { order.id == print.order and order.rush == page.rush }
   }
 }
 
-// Rule 14. No rush sheet waits for one that isn't.
+// Rule 7. No rush sheet waits for one that isn't.
 pub spec fn puts_rush_first(sheets: [SheetReport]) -> Bool {
   every at, page in sheets {
     every earlier in 0..at {
@@ -234,7 +234,7 @@ pub spec fn puts_rush_first(sheets: [SheetReport]) -> Bool {
   }
 }
 
-// Rule 15. Some print on the sheets calls for this warning.
+// Rule 11. Some print on the sheets calls for this warning.
 pub spec fn is_called_for(given: Warning, sheets: [SheetReport], photos: [Photo]) -> Bool {
   any page in sheets {
     any print in page.prints {

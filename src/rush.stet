@@ -1,4 +1,4 @@
-// Rule 13 in NOTES.md, which compares two runs. There's no code here, only its proof.
+// Rule 8 in NOTES.md, which compares two runs. There's no code here, only its proof.
 import ./job { Order }
 import ./paper { Paper }
 import ./photo { Photo }
