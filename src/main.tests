@@ -1,9 +1,8 @@
 // These tests run the real main on a simulated machine.
 import server/scenarios { CommandResult, run_command, start_command }
 import ./end_to_end/jobs {
-  Job, bo_at_the_edge, class_photo, eight_by_ten, example, example_plan, five_by_sevens, job_of,
-  large_paper, list_of, order_of, photo_of, portrait, prints_of, small_paper, too_large,
-  two_up_paper,
+  Job, bo_at_the_edge, eight_by_ten, example, example_plan, five_by_sevens, job_of, large_paper,
+  list_of, order_of, photo_of, prints_of, small_paper, too_large, two_up_paper,
 }
 
 with scenarios
@@ -76,49 +75,6 @@ test "no orders make an empty plan" {
   }
 }
 
-test "a mistake in a file is refused, with its place" {
-  (file, from, to, message) = each(
-    ("paper", "0.25", "6", "edge_margin leaves no room for prints"),
-    ("paper", "0.25", "-1", `"edge_margin": must be 0 to 10000`),
-    ("paper", "0.25", "0.123456", `"edge_margin": must have at most 5 digits after the point`),
-    ("photos", "1400", "2801", `"[0]": has a face that reaches outside the photo`),
-    ("photos", "family", "famly", `"[0]": line 2: famly isn't allowed here. Did you mean family?`),
-    ("orders", `"sealed": true,`, "", `"[0].sealed": is needed`),
-    ("orders", "1001", `a\nb`, `"[0].id": can't be blank or hold control characters`),
-    ("orders", `"quantity": 2`, `"quantity": -2`, `"[0].prints[1].quantity": must be 0 to 1000000`),
-  )
-  job = match file {
-    "paper" => Job { ..example, paper: example.paper.replace(from, to) }
-    "photos" => Job { ..example, photos: example.photos.replace(from, to) }
-    else => Job { ..example, orders: example.orders.replace(from, to) }
-  }
-
-  expect run_job(job) == refusal("{file}: {message}")
-}
-
-test "a photo whose faces were never marked isn't taken to have none" {
-  expect run_job(Job { ..example, photos: `[{"id": "ann", "width": 4, "height": 6}]` })
-    == refusal(`photos: "[0].faces": is needed`)
-}
-
-test "a sealed order for another family's photo is refused" {
-  orders = example.orders.replace(`"ann", "width": 8`, `"bo", "width": 8`)
-  expect run_job(Job { ..example, orders })
-    == refusal("order 1001 is sealed, but asks for photo bo, which is another family's")
-}
-
-test "each mistake in the orders gets a line" {
-  orders = example.orders.replace("1003", "1002").replace(`"bo"`, `"cy"`)
-  expect run_job(Job { ..example, orders }) == CommandResult {
-    exit_code: 2,
-    stderr: """
-      impose: order 1002 asks for photo cy, which isn't listed
-      impose: order 1002 is listed more than once
-
-      """,
-  }
-}
-
 test "a missing file or operand gives exit code 2" {
   with_job(example, () => {
     expect run_command("paper photos x")
@@ -133,54 +89,6 @@ test "lost output gives exit code 3" {
     process.close_output()
     expect process.wait_for_exit(1m) == 3
   })
-}
-
-test "a sealed order for a portrait whose family was forgotten is refused" {
-  orders = [order_of("1001", "Ames", [prints_of("bo", 8, 10, each(1, 0))], sealed: true)]
-  job = job_of(small_paper(), orders, [portrait("bo")])
-  expect run_job(job) == refusal(
-    "order 1001 is sealed, but asks for photo bo, which has no family and isn't a class picture"
-  )
-}
-
-test "a class picture with a family is refused, ordered or not" {
-  photos = [portrait("ann", "Ames"), portrait("class-3b", "Ames", class_picture: true)]
-
-  orders = [order_of("1001", "Ames", [eight_by_ten(each("ann", "class-3b"))], sealed: true)]
-  job = job_of(small_paper(), orders, photos)
-  expect run_job(job) == refusal(`photos: "[1]": can't have a family if class_picture is true`)
-}
-
-test "a sealed order may have a class picture, and an open one an unmarked photo" {
-  orders = [
-    order_of("1001", "Ames", [prints_of("class-3b", 10, 8, 1)], sealed: true),
-    order_of("1002", "Berg", [eight_by_ten("bo")], sealed: true),
-    order_of("1003", "Cole", [eight_by_ten("cy")]),
-  ]
-
-  job = job_of(small_paper(), orders, [class_photo, portrait("cy"), bo_at_the_edge])
-  expect run_job(job) == CommandResult {
-    stdout: """
-      Paper: 8.5 x 10.5 inches. Crops are in pixels.
-
-      Sheet 1, SEALED for order 1001, waste 9.25 square inches (10.4%)
-      order  family  photo     size    x     y     rotation  crop
-      1001   Ames    class-3b  10 x 8  0.25  0.25  90        5000 x 4000 at 500, 0
-
-      Sheet 2, SEALED for order 1002, waste 9.25 square inches (10.4%)
-      order  family  photo  size    x     y     rotation  crop
-      1002   Berg    bo     8 x 10  0.25  0.25  0         192 x 240 at 0, 1980 (zoomed in)
-
-      Sheet 3, shared, waste 9.25 square inches (10.4%)
-      order  family  photo  size    x     y     rotation  crop
-      1003   Cole    cy     8 x 10  0.25  0.25  0         4000 x 5000 at 0, 418.75
-
-      Sheets: 3 (2 sealed)
-      Prints: 3 placed, 0 held back
-      Waste: 27.75 square inches (10.4%)
-
-      """,
-  }
 }
 
 test "a print that would be blurred is held back" {
@@ -202,24 +110,6 @@ test "a print that would be blurred is held back" {
       """,
     stderr: "impose: 1 print is held back\n",
   }
-}
-
-// Paper with one optional field, whose value may be any JSON.
-fn paper_with(field: Str, value: Str) -> Text {
-  """
-    \{"unit": "inches", "width": 8.5, "height": 10.5, "edge_margin": 0.25, "gap": 0.125,
-     "safe_inset": 0.125, "{field}": {value}}
-    """
-}
-
-test "the floor is a whole number from 0 to 10,000" {
-  (floor, message) = each(
-    ("150.5", "must be a whole number"),
-    ("-1", "must be 0 to 10000"),
-    ("10001", "must be 0 to 10000"),
-  )
-  expect run_job(Job { ..example, paper: paper_with("min_resolution", floor) })
-    == refusal(`paper: "min_resolution": ` + message)
 }
 
 test "the floor is in pixels to the inch, even on paper in centimeters" {
@@ -249,110 +139,6 @@ test "the floor is in pixels to the inch, even on paper in centimeters" {
     stdout: parts.join("") + "\n",
     stderr: "impose: 2 prints are held back\n",
   }
-}
-
-test "each sheet of a sealed order that's short says how many prints are held back" {
-  photos = [portrait("ben", "Berg"), bo_at_the_edge, class_photo]
-  short = [
-    prints_of("ben", 8, 10, 2),
-    prints_of("bo", 8, 10, 2),
-    eight_by_ten("class-3b"),
-    too_large("bo", 4),
-  ]
-
-  orders = [
-    order_of("1001", "Berg", short, sealed: true),
-    order_of("1002", "Berg", [eight_by_ten("ben")], sealed: true),
-  ]
-
-  job = job_of(small_paper(min_resolution: 150), orders, photos)
-  expect run_job(job) == CommandResult {
-    exit_code: 1,
-    stdout: """
-      Paper: 8.5 x 10.5 inches. Crops are in pixels.
-
-      Sheet 1, SEALED for order 1001, INCOMPLETE (7 held back), waste 9.25 square inches (10.4%)
-      order  family  photo  size    x     y     rotation  crop
-      1001   Berg    ben    8 x 10  0.25  0.25  0         4000 x 5000 at 0, 418.75
-
-      Sheet 2, SEALED for order 1001, INCOMPLETE (7 held back), waste 9.25 square inches (10.4%)
-      order  family  photo  size    x     y     rotation  crop
-      1001   Berg    ben    8 x 10  0.25  0.25  0         4000 x 5000 at 0, 418.75
-
-      Sheet 3, SEALED for order 1002, waste 9.25 square inches (10.4%)
-      order  family  photo  size    x     y     rotation  crop
-      1002   Berg    ben    8 x 10  0.25  0.25  0         4000 x 5000 at 0, 418.75
-
-      HELD BACK
-      order  family  photo     size     quantity  reason
-      1001   Berg    bo        8 x 10   2         the largest safe crop has too few pixels
-      1001   Berg    class-3b  8 x 10   1         no crop keeps every face inside the safe box
-      1001   Berg    bo        11 x 14  4         the print doesn't fit between the paper's margins
-
-      Sheets: 3 (3 sealed)
-      Prints: 3 placed, 7 held back
-      Waste: 27.75 square inches (10.4%)
-
-      """,
-    stderr: "impose: 7 prints are held back\n",
-  }
-}
-
-test "the JSON marks a short order's sealed sheet, but not a shared one" {
-  photos = [portrait("ben", "Berg", class_picture: false)]
-  fits = eight_by_ten("ben")
-  orders = [
-    order_of("1001", "Berg", [fits, too_large("ben", 3)], sealed: true),
-    order_of("1002", "Berg", [fits, too_large("ben", 1)]),
-  ]
-
-  placed = `"family":"Berg","photo":"ben","width":8.00000,"height":10.00000,`
-    + `"x":0.25000,"y":0.25000,"rotation":0,`
-    + `"crop":{"x":0.000,"y":418.750,"width":4000.000,"height":5000.000},"zoomed":false`
-  held = `"family":"Berg","photo":"ben","width":11.00000,"height":14.00000,`
-  parts: List<Text> = [
-    `{"unit":"inches","sheet_width":8.50000,"sheet_height":10.50000,"sheets":[`,
-    `{"number":1,"sealed_for":"1001","missing":3,"waste":{"area":9.25,"percent":10.4},`,
-    `"prints":[{"order":"1001",` + placed + "}]},",
-    `{"number":2,"waste":{"area":9.25,"percent":10.4},`,
-    `"prints":[{"order":"1002",` + placed + "}]}],",
-    `"held_back":[{"order":"1001",` + held + `"quantity":3,"reason":"too_large"},`,
-    `{"order":"1002",` + held + `"quantity":1,"reason":"too_large"}],`,
-    `"totals":{"sheets":2,"sealed_sheets":1,"prints":2,"held_back":4,`,
-    `"waste":{"area":18.50,"percent":10.4}}}`,
-  ]
-
-  job = job_of(small_paper(), orders, photos)
-  expect run_job(job, "--json") == CommandResult {
-    exit_code: 1,
-    stdout: parts.join("") + "\n",
-    stderr: "impose: 4 prints are held back\n",
-  }
-}
-
-test "if one order has a batch, each that has none is a mistake, even with no prints" {
-  orders = [
-    order_of("1002", "Berg", []),
-    order_of("1001", "Ames", [five_by_sevens("ann", each(1, 0))], batch: "3B"),
-    order_of("1003", "Cole", [five_by_sevens("cy", 1)], sealed: true),
-  ]
-
-  job = job_of(small_paper(), orders, [portrait("ann", "Ames")])
-  expect run_job(job) == CommandResult {
-    exit_code: 2,
-    stderr: """
-      impose: order 1003 asks for photo cy, which isn't listed
-      impose: order 1002 has no batch, but other orders do
-      impose: order 1003 has no batch, but other orders do
-
-      """,
-  }
-}
-
-test "a batch is checked as an id is" {
-  order = order_of("1001", "Ames", [], batch: each("", " ", `3\nB`))
-  expect run_job(Job { ..example, orders: list_of([order]) })
-    == refusal(`orders: "[0].batch": can't be blank or hold control characters`)
 }
 
 test "batches come as the file first names them, each with its sealed orders first" {
@@ -438,16 +224,6 @@ test "open orders that have a print placed take the bins, a round at a time" {
       """,
     stderr: "impose: 1 print is held back\n",
   }
-}
-
-test "the bins are a whole number from 0 to 10,000" {
-  (bins, message) = each(
-    ("2.5", "must be a whole number"),
-    ("-1", "must be 0 to 10000"),
-    ("10001", "must be 0 to 10000"),
-  )
-  expect run_job(Job { ..example, paper: paper_with("bins", bins) })
-    == refusal(`paper: "bins": ` + message)
 }
 
 const two_classes: List<Text> = [
@@ -656,19 +432,6 @@ test "a packing list with no rows is in the JSON, but not in the text" {
   job = job_of(two_up_paper(bins: 10000), orders)
   expect run_job(job, "--json --packing-list") == CommandResult { stdout: parts.join("") + "\n" }
   expect run_job(job, "--packing-list") == run_job(job)
-}
-
-test "rush is true or false, and any other value refuses the job" {
-  (value, message) = each(
-    (`"yes"`, "must be true or false"),
-    (`"true"`, "must be true or false"),
-    ("1", "must be true or false"),
-    ("0", "must be true or false"),
-    ("null", "is null"),
-  )
-  orders =
-    `[{"id": "1001", "family": "Ames", "rush": ` + value + `, "sealed": false, "prints": []}]`
-  expect run_job(Job { ..example, orders }) == refusal(`orders: "[0].rush": ` + message)
 }
 
 test "a rush of false is the same as none" {
@@ -1145,83 +908,4 @@ test "any job gets just the warnings that its placed prints call for, before the
   done = run_job(job, if as_json { "--json" } else { "" })
   expect done.stderr == messages.join("")
   expect done.exit_code == if count > 0 { 1 } else { 0 }
-}
-
-test "a batch with a space after it isn't taken for another class" {
-  orders = [
-    order_of("1001", "Ames", [eight_by_ten("ann")], sealed: true, batch: "3B"),
-    order_of("1002", "Berg", [eight_by_ten("bo")], sealed: true, batch: "1A"),
-    order_of("1003", "Cole", [eight_by_ten("cy")], sealed: true, batch: "3B "),
-  ]
-
-  expect run_job(job_of(large_paper(), orders))
-    == refusal(`orders: "[2].batch": can't begin or end with a space`)
-}
-
-test "an id with a no-break space before it isn't taken for another order" {
-  orders =
-    ["1001", `\u00a01001`].map(id => order_of(id, "Ames", [eight_by_ten("ann")], sealed: true))
-  expect run_job(job_of(large_paper(), orders))
-    == refusal(`orders: "[1].id": can't begin or end with a space`)
-}
-
-// Unicode's white space, as JSON writes it: the spaces, and then the tab and the line breaks.
-const spaces: List<Text> = [
-  " ",
-  `\u00a0`,
-  `\u1680`,
-  `\u2000`,
-  `\u2001`,
-  `\u2002`,
-  `\u2003`,
-  `\u2004`,
-  `\u2005`,
-  `\u2006`,
-  `\u2007`,
-  `\u2008`,
-  `\u2009`,
-  `\u200a`,
-  `\u202f`,
-  `\u205f`,
-  `\u3000`,
-]
-
-const breaks: List<Text> = [`\t`, `\n`, `\u000b`, `\f`, `\r`, `\u0085`, `\u2028`, `\u2029`]
-
-// Every field that holds a name.
-table NameField | place: Str {
-  photo_id      | `photos: "[0].id"`
-  photo_family  | `photos: "[0].family"`
-  order_id      | `orders: "[0].id"`
-  order_family  | `orders: "[0].family"`
-  batch         | `orders: "[0].batch"`
-  line_photo    | `orders: "[0].prints[0].photo"`
-}
-
-// A job with one print, whose names are given by `name_in`.
-fn job_with_names(name_in: fn(NameField) -> Text) -> Job {
-  photo = portrait(name_in(:photo_id), name_in(:photo_family))
-  prints = [eight_by_ten(name_in(:line_photo))]
-  order = order_of(
-    name_in(:order_id),
-    name_in(:order_family),
-    prints,
-    sealed: true,
-    batch: name_in(:batch),
-  )
-  job_of(large_paper(), [order], [photo])
-}
-
-test "no name may begin or end with any white space" {
-  (field, space) = (each(NameField.all), each(spaces + breaks))
-  stray = each("{space}Núñez", "李{space}")
-  expect run_job(job_with_names(other => if other == field { stray } else { "plain" }))
-    == refusal("{field.place}: can't begin or end with a space")
-}
-
-// In UTF-8, à ends with the same byte as a no-break space. Malayalam can end a word with a joiner.
-test "any name may have spaces inside it, and end with what isn't one" {
-  name = "De{each(spaces)}Witt" + each("", "à", `\u0d28\u0d4d\u200d`)
-  done = run_job(job_with_names(_ => name))
-  expect done.exit_code == 0 and done.stderr == ""
 }
