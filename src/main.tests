@@ -2,7 +2,7 @@
 // its examples, its output and its exit codes. end_to_end/ has a file for each other subject.
 import server/scenarios { CommandResult, run_command, start_command }
 import ./end_to_end/jobs {
-  Job, example, example_plan, five_by_sevens, list_of, order_of, prints_of, too_large,
+  Job, example, example_plan, five_by_sevens, list_of, order_of, prints_of,
 }
 
 with scenarios
@@ -73,6 +73,16 @@ test "no orders make an empty plan" {
 
       """,
   }
+}
+
+test "no orders and no photos make an empty plan in JSON" {
+  parts = [
+    `{"unit":"inches","sheet_width":12.00000,"sheet_height":18.00000,"sheets":[],"held_back":[],`,
+    `"totals":{"sheets":0,"sealed_sheets":0,"prints":0,"held_back":0,`,
+    `"waste":{"area":0.00,"percent":0.0}}}`,
+  ]
+  expect run_job(Job { ..example, photos: "[]", orders: "[]" }, "--json")
+    == CommandResult { stdout: parts.join("") + "\n" }
 }
 
 test "a missing file or operand gives exit code 2" {

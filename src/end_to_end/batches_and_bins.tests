@@ -1,7 +1,7 @@
 // The order of the batches, and the rounds and bins that open orders take.
 import server/scenarios { CommandResult }
 import ../main { run_job }
-import ./jobs { five_by_sevens, job_of, order_of, too_large, two_up_paper }
+import ./jobs { eight_by_ten, five_by_sevens, job_of, order_of, paper_of, too_large, two_up_paper }
 
 with scenarios
 
@@ -40,6 +40,50 @@ test "batches come as the file first names them, each with its sealed orders fir
       Sheets: 4 (1 sealed)
       Prints: 5 placed, 0 held back
       Waste: 143.75 square inches (45.1%)
+
+      """,
+  }
+}
+
+test "an order with no prints sets its batch's place, for the sheets and for the rows" {
+  orders = [
+    order_of("1000", "Ames", [], batch: "4A"),
+    order_of("1001", "Berg", [eight_by_ten("bo")], batch: "3B", rush: true),
+    order_of("1002", "Ames", [eight_by_ten("ann")], sealed: true, batch: "3B"),
+    order_of("1003", "Cole", [eight_by_ten("cy")], batch: "4A"),
+    order_of("1004", "Ames", [five_by_sevens("ann", 1)], sealed: true, batch: "4A", rush: true),
+  ]
+
+  expect run_job(job_of(paper_of(12, 18, bins: 2), orders), "--packing-list") == CommandResult {
+    stdout: """
+      Paper: 12 x 18 inches. Crops are in pixels.
+
+      Sheet 1, RUSH, batch 4A, SEALED for order 1004, waste 181 square inches (83.8%)
+      order  family  photo  size   x     y     rotation  crop
+      1004   Ames    ann    5 x 7  0.25  0.25  0         4000 x 5600 at 0, 200
+
+      Sheet 2, RUSH, batch 3B, shared, round 1, waste 136 square inches (63.0%)
+      order  family  bin  photo  size    x     y     rotation  crop
+      1001   Berg    1    bo     8 x 10  0.25  0.25  0         4000 x 5000 at 0, 418.75
+
+      Sheet 3, batch 4A, shared, round 2, waste 136 square inches (63.0%)
+      order  family  bin  photo  size    x     y     rotation  crop
+      1003   Cole    1    cy     8 x 10  0.25  0.25  0         4000 x 5000 at 0, 418.75
+
+      Sheet 4, batch 3B, SEALED for order 1002, waste 136 square inches (63.0%)
+      order  family  photo  size    x     y     rotation  crop
+      1002   Ames    ann    8 x 10  0.25  0.25  0         4000 x 5000 at 0, 418.75
+
+      PACKING LIST
+      batch  order  family  sealed  round  bin  placed  held  sheets
+      4A     1003   Cole    no      2      1    1       0     3
+      4A     1004   Ames    yes     -      -    1       0     1
+      3B     1001   Berg    no      1      1    1       0     2
+      3B     1002   Ames    yes     -      -    1       0     4
+
+      Sheets: 4 (2 sealed)
+      Prints: 4 placed, 0 held back
+      Waste: 589 square inches (68.2%)
 
       """,
   }

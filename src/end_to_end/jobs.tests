@@ -16,15 +16,21 @@ const example_photos: Str = embed "../../example/photos.json"
 const example_orders: Str = embed "../../example/orders.json"
 pub const example_plan: Str = embed "../../example/plan.txt"
 
-// Paper in inches, with the example's margins.
-fn paper_of(width: F64, height: F64, min_resolution: Int? = none, bins: Int? = none) -> Text {
+// Paper in inches, with the example's margin and gap.
+pub fn paper_of(
+  width: F64,
+  height: F64,
+  safe_inset: F64 = 0.125,
+  min_resolution: Int? = none,
+  bins: Int? = none,
+) -> Text {
   object_of([
     quoted("unit", "inches"),
     bare("width", width),
     bare("height", height),
     bare("edge_margin", 0.25),
     bare("gap", 0.125),
-    bare("safe_inset", 0.125),
+    bare("safe_inset", safe_inset),
     min_resolution.map(floor => bare("min_resolution", floor)),
     bins.map(count => bare("bins", count)),
   ])

@@ -2,7 +2,7 @@
 // are in seals.tests.
 import server/scenarios { CommandResult }
 import ../main { refusal, run_job }
-import ./jobs { Job, example, five_by_sevens, job_of, order_of, portrait, small_paper }
+import ./jobs { Job, example, five_by_sevens, job_of, order_of, photo_of, portrait, small_paper }
 
 with scenarios
 
@@ -39,6 +39,13 @@ test "a photo whose faces were never marked isn't taken to have none" {
     == refusal(`photos: "[0].faces": is needed`)
 }
 
+test "a face outside its photo is refused, even if nobody orders that photo" {
+  photos = [portrait("ann", "Ames"), photo_of("bo", 4000, 6000, [(2801, 900, 1200, 1600)], "Berg")]
+  orders = [order_of("1001", "Ames", [five_by_sevens("ann", 1)], sealed: true)]
+  expect run_job(job_of(small_paper(), orders, photos))
+    == refusal(`photos: "[1]": has a face that reaches outside the photo`)
+}
+
 test "the floor is a whole number from 0 to 10,000" {
   (floor, message) = each(
     ("150.5", "must be a whole number"),
@@ -70,6 +77,11 @@ test "rush is true or false, and any other value refuses the job" {
   orders =
     `[{"id": "1001", "family": "Ames", "rush": ` + value + `, "sealed": false, "prints": []}]`
   expect run_job(Job { ..example, orders }) == refusal(`orders: "[0].rush": ` + message)
+}
+
+test "a repeated id is refused, even on an order with no prints" {
+  orders = [order_of("1001", "Ames", [five_by_sevens("ann", 1)]), order_of("1001", "Ames", [])]
+  expect run_job(job_of(small_paper(), orders)) == refusal("order 1001 is listed more than once")
 }
 
 test "each mistake in the orders gets a line" {

@@ -3,7 +3,7 @@ import server/scenarios { CommandResult }
 import ../main { run_job }
 import ./jobs {
   Job, eight_by_ten, example, example_plan, five_by_sevens, job_of, large_paper, list_of, order_of,
-  prints_of, too_large,
+  prints_of,
 }
 
 with scenarios
