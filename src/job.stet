@@ -1,23 +1,9 @@
 // Joins the orders to their photos, and finds the mistakes that no single file shows.
-import json { Json }
 import ./measure { Length, PrintSize }
+import ./mistake { Mistake, Mistakes }
 import ./name { Name }
+import ./order { Order, OrderLine, Quantity }
 import ./photo { Photo }
-
-// `sealed` has no default, so that a forgotten one can't put strangers in a family's envelope.
-pub data Order {
-  id: Name,
-  family: Name,
-  batch: Name? = none,  // what it's delivered with, such as its class
-  sealed: Bool,
-  rush: Bool = false,  // its sheets are printed first
-  prints: List<OrderLine>,
-}
-
-pub data OrderLine { photo: Name, width: Length, height: Length, quantity: Quantity }
-pub type Quantity = Int where 0 <= it <= 1_000_000
-
-Order is Json
 
 // One line of an order, with all that's needed to plan it.
 pub data Item {
@@ -31,41 +17,18 @@ pub data Item {
   quantity: Quantity,
 }
 
-pub type Mistake =
-  | repeated_photo(photo: Name)
-  | repeated_order(order: Name)
-  | missing_batch(order: Name)
-  | unknown_photo(order: Name, photo: Name)
-  | foreign_photo(order: Name, photo: Name)
-  | unmarked_photo(order: Name, photo: Name)
-
-pub data Mistakes { all: List<Mistake> }
-
-pub fn Mistake.message(self) -> Text {
-  match self {
-    :repeated_photo(photo) => "photo {photo} is listed more than once"
-    :repeated_order(order) => "order {order} is listed more than once"
-    :missing_batch(order) => "order {order} has no batch, but other orders do"
-    :unknown_photo(order, photo) => "order {order} asks for photo {photo}, which isn't listed"
-    :foreign_photo(order, photo) =>
-      "order {order} is sealed, but asks for photo {photo}, which is another family's"
-    :unmarked_photo(order, photo) => "order {order} is sealed, but asks for photo {photo}, "
-      + "which has no family and isn't a class picture"
-  }
-}
-
 // What a line asks for, and who asks.
 pub spec data Request { order: Name, family: Name, is_sealed: Bool, line: OrderLine }
 
 // The lines that ask for any prints, in the order of the file.
 pub spec fn requests(orders: [Order]) -> [Request] {
-  orders.flat_map(order => order.requests(order.prints))
+  orders.flat_map(order => requests_in(order, order.prints))
 }
 
-spec fn Order.requests(self, lines: [OrderLine]) -> [Request] {
+spec fn requests_in(order: Order, lines: [OrderLine]) -> [Request] {
   lines
     .filter(line => line.quantity > 0)
-    .map(line => Request { order: @id, family: @family, is_sealed: @sealed, line })
+    .map(line => Request { order: order.id, family: order.family, is_sealed: order.sealed, line })
 }
 
 pub spec fn Item.request(self) -> Request {
@@ -121,8 +84,6 @@ pub spec fn times_wanted(product: Product, found: [Item]) -> Int {
   found.sum(item => if item.is_for(product) { item.quantity } else { 0 })
 }
 
-pub spec fn Order.copies(self) -> Int { @prints.sum(line => line.quantity) }
-
 pub spec fn copies_wanted(order: Text, found: [Item]) -> Int {
   found.sum(item => if item.order == order { item.quantity } else { 0 })
 }
@@ -149,10 +110,6 @@ pub spec fn are_distinct(ids: [Name]) -> Bool {
   every i in 0..ids.size {
     every j in 0..i { ids[j] != ids[i] }
   }
-}
-
-spec fn Order.may_have(self, photo: Photo) -> Bool {
-  not @sealed or photo.class_picture or photo.family == @family
 }
 
 // Returns an item for each line that asks for a print, or fails with every mistake that it finds.
@@ -202,17 +159,12 @@ pub fn items(orders: [Order], photos: [Photo]) -> List<Item> {
 
     if order_ids.has(order.id) { mistakes.push(:repeated_order(order.id)) }
     order_ids.add(order.id)
-    found.append(order.items(photos_by_id, edit mistakes))
+    found.append(items_in(order, photos_by_id, edit mistakes))
   }
 
   mistakes.append(missing_batches(orders))
   if not mistakes.is_empty() { fail Mistakes { all: mistakes } }
   found
-}
-
-// The batches in the order that the file first names them, even on an order that prints nothing.
-pub fn batch_names(orders: [Order]) -> List<Name> {
-  Set.of(orders.filter_map(order => order.batch)).keys()
 }
 
 fn missing_batches(orders: [Order]) -> List<Mistake> {
@@ -240,41 +192,46 @@ fn index_photos(photos: [Photo], edit mistakes: List<Mistake>) -> PhotosById {
   photos_by_id
 }
 
-fn Order.items(self, photos_by_id: PhotosById, edit mistakes: List<Mistake>) -> List<Item> {
+fn items_in(order: Order, photos_by_id: PhotosById, edit mistakes: List<Mistake>) -> List<Item> {
   proved require every id, photo in photos_by_id { photo.id == id }
-  claim mistakes.is_empty() == ((old mistakes).is_empty() and @finds_photos(@prints, photos_by_id))
-  claim if mistakes.is_empty() { result.map(item => item.request()) == @requests(@prints) }
+  claim mistakes.is_empty()
+    == ((old mistakes).is_empty() and finds_photos(order, order.prints, photos_by_id))
+  claim if mistakes.is_empty() {
+    result.map(item => item.request()) == requests_in(order, order.prints)
+  }
+
   claim every item in result {
     photos_by_id.get(item.photo.id) == item.photo
-      and @may_have(item.photo)
-      and (item.order, item.family, item.batch, item.is_sealed) == (@id, @family, @batch, @sealed)
-      and item.is_rush == @rush
+      and order.may_have(item.photo)
+      and (item.order, item.family, item.batch, item.is_sealed)
+        == (order.id, order.family, order.batch, order.sealed)
+      and item.is_rush == order.rush
   }
 
   var found = List<Item>()
-  for at, line in @prints {
+  for at, line in order.prints {
     invariant mistakes.is_empty()
-      == ((old mistakes).is_empty() and @finds_photos(@prints[..at], photos_by_id))
+      == ((old mistakes).is_empty() and finds_photos(order, order.prints[..at], photos_by_id))
     invariant if mistakes.is_empty() {
-      found.map(item => item.request()) == @requests(@prints[..at])
+      found.map(item => item.request()) == requests_in(order, order.prints[..at])
     }
 
     photo = photos_by_id.get(line.photo) else {
-      mistakes.push(:unknown_photo(@id, line.photo))
+      mistakes.push(:unknown_photo(order.id, line.photo))
       continue
     }
 
-    if @sealed and photo.family is some(owner) and owner != @family {
-      mistakes.push(:foreign_photo(@id, line.photo))
-    } else if @sealed and photo.family is none and not photo.class_picture {
-      mistakes.push(:unmarked_photo(@id, line.photo))
+    if order.sealed and photo.family is some(owner) and owner != order.family {
+      mistakes.push(:foreign_photo(order.id, line.photo))
+    } else if order.sealed and photo.family is none and not photo.class_picture {
+      mistakes.push(:unmarked_photo(order.id, line.photo))
     } else if line.quantity > 0 {
       found.push(Item {
-        order: @id,
-        family: @family,
-        batch: @batch,
-        is_sealed: @sealed,
-        is_rush: @rush,
+        order: order.id,
+        family: order.family,
+        batch: order.batch,
+        is_sealed: order.sealed,
+        is_rush: order.rush,
         photo,
         size: PrintSize { width: line.width, height: line.height },
         quantity: line.quantity,
@@ -285,9 +242,9 @@ fn Order.items(self, photos_by_id: PhotosById, edit mistakes: List<Mistake>) -> 
   found
 }
 
-spec fn Order.finds_photos(self, lines: [OrderLine], photos_by_id: PhotosById) -> Bool {
+spec fn finds_photos(order: Order, lines: [OrderLine], photos_by_id: PhotosById) -> Bool {
   every line in lines {
-    photos_by_id.get(line.photo) is some(photo) and @may_have(photo)
+    photos_by_id.get(line.photo) is some(photo) and order.may_have(photo)
   }
 }
 

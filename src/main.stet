@@ -5,7 +5,7 @@ import cli
 import io
 import json { Json }
 import system
-import ./job { Order }
+import ./order { Order }
 import ./paper { Paper }
 import ./photo { Photo }
 import ./planner

@@ -1,5 +1,5 @@
 // The list for whoever fills the envelopes. It's read off the reported sheets and the held list.
-import ./job { Order }
+import ./order { Order }
 import ./report { HeldPrint, PackingRow, PlacedPrint, SheetReport }
 import ./rules
 

@@ -1,5 +1,5 @@
-import ./job { Quantity }
 import ./measure { Length, Margin, PrintSize }
+import ./order { Quantity }
 import ./paper { Resolution, Unit }
 import ./photo { Extent, Face, Photo }
 import ./samples { item, sealed, twelve_by_eighteen }

@@ -1,6 +1,8 @@
 // The whole job, from what the three files say to the report.
 import ./crop
-import ./job { Item, Order, Product }
+import ./job { Item, Product }
+import ./mistake { Mistakes }
+import ./order { Order }
 import ./packing_list
 import ./paper { Paper }
 import ./photo { Photo }
@@ -11,7 +13,7 @@ import ./sheet { Placement, Sheet }
 import ./warning { Warning }
 
 pub fn run(paper: Paper, photos: [Photo], orders: [Order], with_packing_list: Bool) -> Report
-    fails job.Mistakes {
+    fails Mistakes {
   claim succeeds == job.is_valid(orders, photos)
   claim if succeeds {
     (result.unit, result.sheet_width, result.sheet_height)
@@ -78,7 +80,7 @@ pub fn run(paper: Paper, photos: [Photo], orders: [Order], with_packing_list: Bo
     }
   }
 
-  plan = Plan.new(paper, job.items(orders, photos), job.batch_names(orders))
+  plan = Plan.new(paper, job.items(orders, photos), order.batch_names(orders))
   var summary = Report.of(plan)
   prove every index, page in summary.sheets {
     rules.keeps_seal(page, orders, photos)

@@ -2,8 +2,9 @@
 // and what's in the report. `planner.run` is proved to keep them. Ids are unique in any job that it
 // accepts, so `any photo` or `any order` with a given id is the only one.
 import ./crop { Crop }
-import ./job { Order, Product }
+import ./job { Product }
 import ./measure { PrintSize }
+import ./order { Order }
 import ./paper { Paper }
 import ./photo { Photo }
 import ./report { HeldPrint, PackingRow, PlacedPrint, Report, SheetReport }

@@ -1,5 +1,6 @@
 // Rule 8 in NOTES.md, which compares two runs. There's no code here, only its proof.
-import ./job { Order }
+import ./job
+import ./order { Order }
 import ./paper { Paper }
 import ./photo { Photo }
 import ./plan { Plan }

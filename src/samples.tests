@@ -1,7 +1,8 @@
 // Paper and items for the tests of several modules.
-import ./job { Item, Quantity }
+import ./job { Item }
 import ./measure { Length, PrintSize }
 import ./name { Name }
+import ./order { Quantity }
 import ./paper { Paper }
 import ./photo { Face, Photo }
 
