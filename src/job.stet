@@ -1,5 +1,5 @@
 // Joins the orders to their photos, and finds the mistakes that no single file shows.
-import ./measure { Length, PrintSize }
+import ./measure { PrintSize }
 import ./mistake { Mistake, Mistakes }
 import ./name { Name }
 import ./order { Order, OrderLine, Quantity }
@@ -50,44 +50,6 @@ pub spec fn Item.comes_from(self, orders: [Order], photos: [Photo]) -> Bool {
   }
 }
 
-// One photo at one size, for one order. Several lines may ask for the same one.
-pub data Product { order: Text, family: Text, photo: Text, width: Length, height: Length }
-
-pub spec fn Product.matches(
-  self,
-  order: Text,
-  family: Text,
-  photo: Text,
-  width: Length,
-  height: Length,
-) -> Bool {
-  (@order, @family, @photo, @width, @height) == (order, family, photo, width, height)
-}
-
-pub spec fn times_ordered(product: Product, orders: [Order]) -> Int {
-  orders.sum(
-    order => order.prints.sum(
-      line => if product.matches(order.id, order.family, line.photo, line.width, line.height) {
-        line.quantity
-      } else {
-        0
-      }
-    )
-  )
-}
-
-pub spec fn Item.is_for(self, product: Product) -> Bool {
-  product.matches(@order, @family, @photo.id, @size.width, @size.height)
-}
-
-pub spec fn times_wanted(product: Product, found: [Item]) -> Int {
-  found.sum(item => if item.is_for(product) { item.quantity } else { 0 })
-}
-
-pub spec fn copies_wanted(order: Text, found: [Item]) -> Int {
-  found.sum(item => if item.order == order { item.quantity } else { 0 })
-}
-
 // The ids are valid, and either every order has a batch or none does.
 pub spec fn is_valid(orders: [Order], photos: [Photo]) -> Bool {
   has_valid_ids(orders, photos)
@@ -120,20 +82,6 @@ pub fn items(orders: [Order], photos: [Photo]) -> List<Item> {
   claim if succeeds { result.map(item => item.request()) == requests(orders) }
   claim if succeeds {
     every item in result { item.comes_from(orders, photos) }
-  }
-
-  claim every product: Product {
-    if succeeds {
-      times_wanted(product, result) == times_ordered(product, orders)
-    }
-  } by {
-    if succeeds { quantities_are_kept(product, result, orders) }
-  }
-
-  claim every at, order in orders {
-    if succeeds { copies_wanted(order.id, result) == order.copies() }
-  } by {
-    if succeeds { copies_are_kept(at, result, orders) }
   }
 
   // No sealed order goes ahead with a photo that isn't marked as its family's or as a class
@@ -246,46 +194,4 @@ spec fn finds_photos(order: Order, lines: [OrderLine], photos_by_id: PhotosById)
   every line in lines {
     photos_by_id.get(line.photo) is some(photo) and order.may_have(photo)
   }
-}
-
-proof fn quantities_are_kept(product: Product, found: [Item], orders: [Order]) {
-  require found.map(item => item.request()) == requests(orders)
-  claim times_wanted(product, found) == times_ordered(product, orders)
-
-  requests_add_up(product, orders)
-}
-
-spec fn times_requested(product: Product, all: [Request]) -> Int {
-  all.sum(
-    request => if product.matches(
-      request.order, request.family, request.line.photo, request.line.width, request.line.height,
-    ) {
-      request.line.quantity
-    } else {
-      0
-    }
-  )
-}
-
-proof fn requests_add_up(product: Product, orders: [Order]) {
-  claim times_requested(product, requests(orders)) == times_ordered(product, orders)
-
-  if orders.last() is some(last) { requests_add_up(product, orders[..orders.size - 1]) }
-}
-
-proof fn copies_are_kept(at: Int, found: [Item], orders: [Order]) {
-  require found.map(item => item.request()) == requests(orders)
-  require 0 <= at < orders.size, are_distinct(orders.map(order => order.id))
-  claim copies_wanted(orders[at].id, found) == orders[at].copies()
-
-  one_order_requests(orders[at].id, at, orders)
-}
-
-// Only the order at `at` has this id, and it may lie beyond these orders.
-proof fn one_order_requests(id: Text, at: Int, orders: [Order]) {
-  require 0 <= at, every index, order in orders { (order.id == id) == (index == at) }
-  claim requests(orders).sum(request => if request.order == id { request.line.quantity } else { 0 })
-    == if at < orders.size { orders[at].copies() } else { 0 }
-
-  if orders.size > 0 { one_order_requests(id, at, orders[..orders.size - 1]) }
 }

@@ -1,15 +1,17 @@
 // The whole job, from what the three files say to the report.
 import ./crop
-import ./job { Item, Product }
+import ./job
 import ./mistake { Mistakes }
 import ./order { Order }
 import ./packing_list
 import ./paper { Paper }
 import ./photo { Photo }
 import ./plan { Plan }
-import ./report { HeldPrint, PlacedPrint, Report, SheetReport }
+import ./product { Product }
+import ./proofs/counting
+import ./report { PlacedPrint, Report, SheetReport }
 import ./rules
-import ./sheet { Placement, Sheet }
+import ./sheet { Placement }
 import ./warning { Warning }
 
 pub fn run(paper: Paper, photos: [Photo], orders: [Order], with_packing_list: Bool) -> Report
@@ -93,17 +95,7 @@ pub fn run(paper: Paper, photos: [Photo], orders: [Order], with_packing_list: Bo
     sheet_keeps_rules(page, index, plan, orders, photos)
   }
 
-  prove every product: Product { rules.is_accounted_for(product, summary, orders) } by {
-    product_is_counted(product, summary, plan)
-  }
-
-  prove every order in orders {
-    rules.placed_for(order.id, summary.sheets) + report.held_for(order.id, summary.held_back)
-      == order.copies()
-  } by {
-    order_is_counted(order.id, summary, plan)
-  }
-
+  proof counting.prints_add_up(summary, plan, orders)
   proof bins_are_private(summary, plan)
   summary.warnings = warning.list(plan, photos)
   prove every given: Warning {
@@ -215,138 +207,4 @@ proof fn print_is_cropped_safely(
   if plan.decisions[place.item] is :print(chosen) {
     crop.rounding_keeps_faces(chosen, print.crop, item.photo, item.size, plan.paper.safe_inset)
   }
-}
-
-proof fn product_is_counted(product: Product, summary: Report, plan: Plan) {
-  require summary.describes(plan)
-  claim rules.times_placed(product, summary.sheets) + rules.times_held(product, summary.held_back)
-    == job.times_wanted(product, plan.items)
-
-  all_are_counted(other => other == product, summary, plan)
-  prove rules.times_placed(product, summary.sheets)
-    == summary.sheets.sum(page => page.prints.count(print => placed_product(print) == product))
-}
-
-proof fn order_is_counted(order: Text, summary: Report, plan: Plan) {
-  require summary.describes(plan)
-  claim rules.placed_for(order, summary.sheets) + report.held_for(order, summary.held_back)
-    == job.copies_wanted(order, plan.items)
-
-  all_are_counted(product => product.order == order, summary, plan)
-}
-
-// `counts` picks the products to count, such as a single one or all of an order's.
-proof fn all_are_counted(counts: fn(Product) -> Bool, summary: Report, plan: Plan) {
-  require summary.describes(plan)
-  claim summary.sheets.sum(page => page.prints.count(print => counts(placed_product(print))))
-      + summary.held_back.sum(line => if counts(held_product(line)) { line.quantity } else { 0 })
-    == plan.items.sum(item => if counts(item_product(item)) { item.quantity } else { 0 })
-
-  placed_are_counted(counts, summary.sheets, plan.sheets, plan)
-  held_are_counted(counts, summary, plan)
-}
-
-// Counting sheet by sheet gives the same as counting item by item, which is how a Plan's claim
-// does.
-proof fn placed_are_counted(
-  counts: fn(Product) -> Bool,
-  pages: [SheetReport],
-  sheets: [Sheet],
-  plan: Plan,
-) {
-  require pages.size == sheets.size, every at, page in pages { page.describes(sheets[at], plan) }
-  claim pages.sum(page => page.prints.count(print => counts(placed_product(print))))
-    == range_list(0, plan.items.size).sum(index => if counts(item_product(plan.items[index])) {
-      sheet.times_printed(sheets, index)
-    } else {
-      0
-    })
-
-  if pages.size > 0 {
-    last = pages.size - 1
-    placed_are_counted(counts, pages[..last], sheets[..last], plan)
-    sheet_is_counted(counts, pages[last].prints, sheets[last].prints, plan)
-    prove every index in 0..plan.items.size {
-      sheet.times_printed(sheets, index)
-        == sheet.times_printed(sheets[..last], index)
-          + sheets[last].prints.count(place => place.item == index)
-    }
-  }
-}
-
-proof fn sheet_is_counted(
-  counts: fn(Product) -> Bool,
-  prints: [PlacedPrint],
-  places: [Placement],
-  plan: Plan,
-) {
-  require prints.size == places.size,
-    every at, place in places { prints[at].describes(place, plan) }
-  claim prints.count(print => counts(placed_product(print)))
-    == range_list(0, plan.items.size).sum(index => if counts(item_product(plan.items[index])) {
-      places.count(place => place.item == index)
-    } else {
-      0
-    })
-
-  if prints.size > 0 {
-    last = prints.size - 1
-    sheet_is_counted(counts, prints[..last], places[..last], plan)
-
-    sum_differs_at(
-      range_list(0, plan.items.size),
-      places[last].item,
-      index => if counts(item_product(plan.items[index])) {
-        places.count(place => place.item == index)
-      } else {
-        0
-      },
-      index => if counts(item_product(plan.items[index])) {
-        places[..last].count(place => place.item == index)
-      } else {
-        0
-      },
-    )
-  }
-}
-
-proof fn held_are_counted(counts: fn(Product) -> Bool, summary: Report, plan: Plan) {
-  require summary.describes(plan)
-  claim summary.held_back.sum(line => if counts(held_product(line)) { line.quantity } else { 0 })
-    == range_list(0, plan.items.size)
-      .sum(
-        index => if counts(item_product(plan.items[index])) and plan.decisions[index] is :hold(_) {
-          plan.items[index].quantity
-        } else {
-          0
-        }
-      )
-
-  held = range_list(0, plan.items.size).filter(index => plan.decisions.get(index) is some(:hold(_)))
-  prove summary.held_back.sum(line => if counts(held_product(line)) { line.quantity } else { 0 })
-    == held.sum(index => if counts(item_product(plan.items[index])) {
-      plan.items[index].quantity
-    } else {
-      0
-    })
-}
-
-spec fn item_product(item: Item) -> Product {
-  Product {
-    order: item.order,
-    family: item.family,
-    photo: item.photo.id,
-    width: item.size.width,
-    height: item.size.height,
-  }
-}
-
-spec fn placed_product(print: PlacedPrint) -> Product {
-  PlacedPrint { order, family, photo, width, height, .. } = print
-  Product { order, family, photo, width, height }
-}
-
-spec fn held_product(line: HeldPrint) -> Product {
-  HeldPrint { order, family, photo, width, height, .. } = line
-  Product { order, family, photo, width, height }
 }

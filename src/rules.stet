@@ -2,11 +2,11 @@
 // and what's in the report. `planner.run` is proved to keep them. Ids are unique in any job that it
 // accepts, so `any photo` or `any order` with a given id is the only one.
 import ./crop { Crop }
-import ./job { Product }
 import ./measure { PrintSize }
 import ./order { Order }
 import ./paper { Paper }
 import ./photo { Photo }
+import ./product { Product }
 import ./report { HeldPrint, PackingRow, PlacedPrint, Report, SheetReport }
 import ./warning { Warning }
 
@@ -63,25 +63,25 @@ pub spec fn keeps_seal(page: SheetReport, orders: [Order], photos: [Photo]) -> B
 // or in the held list just as often as it was ordered, which may be not at all.
 pub spec fn is_accounted_for(product: Product, summary: Report, orders: [Order]) -> Bool {
   times_placed(product, summary.sheets) + times_held(product, summary.held_back)
-    == job.times_ordered(product, orders)
+    == times_ordered(product, orders)
 }
 
-pub spec fn times_placed(product: Product, sheets: [SheetReport]) -> Int {
-  sheets.sum(
-    page => page.prints.count(
-      print => product.matches(print.order, print.family, print.photo, print.width, print.height)
-    )
-  )
-}
-
-pub spec fn times_held(product: Product, lines: [HeldPrint]) -> Int {
-  lines.sum(
-    line => if product.matches(line.order, line.family, line.photo, line.width, line.height) {
+spec fn times_ordered(product: Product, orders: [Order]) -> Int {
+  orders.sum(
+    order => order.prints.sum(line => if Product.of_line(order.id, order.family, line) == product {
       line.quantity
     } else {
       0
-    }
+    })
   )
+}
+
+spec fn times_placed(product: Product, sheets: [SheetReport]) -> Int {
+  sheets.sum(page => page.prints.count(print => Product.of_print(print) == product))
+}
+
+spec fn times_held(product: Product, lines: [HeldPrint]) -> Int {
+  lines.sum(line => if Product.of_held(line) == product { line.quantity } else { 0 })
 }
 
 // Rule 5. Each print lies upright or a quarter turn clockwise. It keeps the margin from the sheet's
