@@ -17,63 +17,6 @@ pub data Item {
   quantity: Quantity,
 }
 
-// What a line asks for, and who asks.
-pub spec data Request { order: Name, family: Name, is_sealed: Bool, line: OrderLine }
-
-// The lines that ask for any prints, in the order of the file.
-pub spec fn requests(orders: [Order]) -> [Request] {
-  orders.flat_map(order => requests_in(order, order.prints))
-}
-
-spec fn requests_in(order: Order, lines: [OrderLine]) -> [Request] {
-  lines
-    .filter(line => line.quantity > 0)
-    .map(line => Request { order: order.id, family: order.family, is_sealed: order.sealed, line })
-}
-
-pub spec fn Item.request(self) -> Request {
-  line = OrderLine {
-    photo: @photo.id,
-    width: @size.width,
-    height: @size.height,
-    quantity: @quantity,
-  }
-
-  Request { order: @order, family: @family, is_sealed: @is_sealed, line }
-}
-
-pub spec fn Item.comes_from(self, orders: [Order], photos: [Photo]) -> Bool {
-  photos.has(@photo.value) and any order in orders {
-    (@order, @family, @batch, @is_sealed) == (order.id, order.family, order.batch, order.sealed)
-      and @is_rush == order.rush
-      and order.may_have(@photo)
-  }
-}
-
-// The ids are valid, and either every order has a batch or none does.
-pub spec fn is_valid(orders: [Order], photos: [Photo]) -> Bool {
-  has_valid_ids(orders, photos)
-    and (every order in orders { order.batch is none }
-      or every order in orders { order.batch is not none })
-}
-
-// No id is repeated, and each line asks for a photo that's listed and that its order may have.
-spec fn has_valid_ids(orders: [Order], photos: [Photo]) -> Bool {
-  are_distinct(photos.map(photo => photo.id))
-    and are_distinct(orders.map(order => order.id))
-    and every order in orders {
-      every line in order.prints {
-        any photo in photos { photo.id == line.photo and order.may_have(photo) }
-      }
-    }
-}
-
-pub spec fn are_distinct(ids: [Name]) -> Bool {
-  every i in 0..ids.size {
-    every j in 0..i { ids[j] != ids[i] }
-  }
-}
-
 // Returns an item for each line that asks for a print, or fails with every mistake that it finds.
 pub fn items(orders: [Order], photos: [Photo]) -> List<Item> {
   claim succeeds == is_valid(orders, photos)
@@ -113,11 +56,6 @@ pub fn items(orders: [Order], photos: [Photo]) -> List<Item> {
   mistakes.append(missing_batches(orders))
   if not mistakes.is_empty() { fail Mistakes { all: mistakes } }
   found
-}
-
-fn missing_batches(orders: [Order]) -> List<Mistake> {
-  if orders.all(order => order.batch is none) { return [] }
-  orders.filter(order => order.batch is none).map(order => Mistake.missing_batch(order.id))
 }
 
 type PhotosById = Map<Text, Frozen<Photo>>
@@ -190,8 +128,73 @@ fn items_in(order: Order, photos_by_id: PhotosById, edit mistakes: List<Mistake>
   found
 }
 
+fn missing_batches(orders: [Order]) -> List<Mistake> {
+  if orders.all(order => order.batch is none) { return [] }
+  orders.filter(order => order.batch is none).map(order => Mistake.missing_batch(order.id))
+}
+
+// The rest of this file defines the terms that the claims use.
+
+// The ids are valid, and either every order has a batch or none does.
+pub spec fn is_valid(orders: [Order], photos: [Photo]) -> Bool {
+  has_valid_ids(orders, photos)
+    and (every order in orders { order.batch is none }
+      or every order in orders { order.batch is not none })
+}
+
+// No id is repeated, and each line asks for a photo that's listed and that its order may have.
+spec fn has_valid_ids(orders: [Order], photos: [Photo]) -> Bool {
+  are_distinct(photos.map(photo => photo.id))
+    and are_distinct(orders.map(order => order.id))
+    and every order in orders {
+      every line in order.prints {
+        any photo in photos { photo.id == line.photo and order.may_have(photo) }
+      }
+    }
+}
+
+pub spec fn are_distinct(ids: [Name]) -> Bool {
+  every i in 0..ids.size {
+    every j in 0..i { ids[j] != ids[i] }
+  }
+}
+
 spec fn finds_photos(order: Order, lines: [OrderLine], photos_by_id: PhotosById) -> Bool {
   every line in lines {
     photos_by_id.get(line.photo) is some(photo) and order.may_have(photo)
+  }
+}
+
+// What a line asks for, and who asks.
+pub spec data Request { order: Name, family: Name, is_sealed: Bool, line: OrderLine }
+
+// The lines that ask for any prints, in the order of the file.
+pub spec fn requests(orders: [Order]) -> [Request] {
+  orders.flat_map(order => requests_in(order, order.prints))
+}
+
+spec fn requests_in(order: Order, lines: [OrderLine]) -> [Request] {
+  lines
+    .filter(line => line.quantity > 0)
+    .map(line => Request { order: order.id, family: order.family, is_sealed: order.sealed, line })
+}
+
+pub spec fn Item.request(self) -> Request {
+  line = OrderLine {
+    photo: @photo.id,
+    width: @size.width,
+    height: @size.height,
+    quantity: @quantity,
+  }
+
+  Request { order: @order, family: @family, is_sealed: @is_sealed, line }
+}
+
+// The item has a listed photo, and the labels of an order that may have that photo.
+pub spec fn Item.comes_from(self, orders: [Order], photos: [Photo]) -> Bool {
+  photos.has(@photo.value) and any order in orders {
+    (@order, @family, @batch, @is_sealed) == (order.id, order.family, order.batch, order.sealed)
+      and @is_rush == order.rush
+      and order.may_have(@photo)
   }
 }
