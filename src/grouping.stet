@@ -17,18 +17,18 @@ pub data Bin { round: Int, number: Int }
 type Part { sealed: Map<Text, List<Size>> = Map(), open: List<Size> = [] }
 
 // Groups the items that have any copies to print. The rush parts come first and then the others,
-// both in the order of `batch_names`. A part has a group for each sealed order, and then one for
+// both in the order of `batches`. A part has a group for each sealed order, and then one for
 // each round, or for all its open orders if there are no bins.
 pub fn Grouping.of(
   items: [Item],
   copies: [Int],
-  batch_names: [Name],
+  batches: [Name?],
   bin_count: BinCount,
 ) -> Grouping {
   var groups = List<Group>(), bins = Map<Text, Bin>(), round = 0
   for is_rush in [true, false] {
-    for name, part in parts_by_batch(items, copies, batch_names, is_rush) {
-      blank = Group { batch: name, is_rush, items: [] }
+    for batch, part in parts_by_batch(items, copies, batches, is_rush) {
+      blank = Group { batch, is_rush, items: [] }
       for _, order in part.sealed { groups.push(Group { ..blank, items: order }) }
       if bin_count == 0 {
         if not part.open.is_empty() { groups.push(Group { ..blank, items: part.open }) }
@@ -47,12 +47,16 @@ pub fn Grouping.of(
   Grouping { groups, bins }
 }
 
-fn parts_by_batch(items: [Item], copies: [Int], names: [Name], is_rush: Bool) -> Map<Name?, Part> {
-  var found = Map<Name?, Part>()
-  for name in names { found[name] = Part {} }
+fn parts_by_batch(
+  items: [Item],
+  copies: [Int],
+  batches: [Name?],
+  is_rush: Bool,
+) -> Map<Name?, Part> {
+  var found = Map.of(batches, batch => (batch, Part {}))
   for index, item in items {
     if copies[index] == 0 or item.is_rush != is_rush { continue }
-    edit part = found.get_or_insert(item.batch, Part {})
+    edit part = found.get(item.batch) else panic("every item's batch is listed")
     if item.is_sealed {
       part.sealed.get_or_insert(item.order, []).push(index)
     } else {

@@ -19,10 +19,9 @@ pub type Quantity = Int where 0 <= it <= 1_000_000
 
 Order is Json
 
-// The batches in the order that the file first names them, even on an order that prints nothing.
-pub fn batch_names(orders: [Order]) -> List<Name> {
-  Set.of(orders.filter_map(order => order.batch)).keys()
-}
+// The order of the batches, for the sheets and for the packing list. It's the order that the file
+// first names them, even on an order that prints nothing. A job with no batches has just `none`.
+pub fn batches(orders: [Order]) -> List<Name?> { Set.of(orders.map(order => order.batch)).keys() }
 
 pub spec fn Order.copies(self) -> Int { @prints.sum(line => line.quantity) }
 

@@ -1,4 +1,5 @@
 // The list for whoever fills the envelopes. It's read off the reported sheets and the held list.
+import ./name { Name }
 import ./order { Order }
 import ./report { HeldPrint, PackingRow, PlacedPrint, SheetReport }
 import ./rules
@@ -6,8 +7,13 @@ import ./rules
 // What the sheets have of one order.
 data Tally { round: Int? = none, bin: Int? = none, placed: Int = 0, sheets: List<Int> = [] }
 
-// A row for each order that asks for any prints, by batch and then in the order of the file.
-pub fn rows(orders: [Order], sheets: [SheetReport], held_back: [HeldPrint]) -> List<PackingRow> {
+// A row for each order that asks for any prints, in the order of `batches` and then of the file.
+pub fn rows(
+  orders: [Order],
+  batches: [Name?],
+  sheets: [SheetReport],
+  held_back: [HeldPrint],
+) -> List<PackingRow> {
   proved require rules.are_numbered(sheets)
   claim rules.has_row_for_each(result, orders)
   claim every row in result { rules.is_true_to(row, sheets, held_back) }
@@ -22,7 +28,7 @@ pub fn rows(orders: [Order], sheets: [SheetReport], held_back: [HeldPrint]) -> L
   spec unsorted = found
   prove found.map(row => (row.batch, row.order, row.family, row.sealed))
     == asking.map(order => (order.batch, order.id, order.family, order.sealed))
-  sort_by_batch(edit found, orders)
+  sort_by_batch(edit found, batches)
   proof permutation_map(found, unsorted, row => (row.batch, row.order, row.family, row.sealed))
   found
 }
@@ -41,13 +47,12 @@ fn row_for(order: Order, tally: Tally, held: Int) -> PackingRow {
   }
 }
 
-// A batch takes its place from the first order to name it, even if that one has no row.
-fn sort_by_batch(edit found: List<PackingRow>, orders: [Order]) {
+fn sort_by_batch(edit found: List<PackingRow>, batches: [Name?]) {
   claim is_permutation(found, old found)
 
-  var first_named = Map<Text?, Int>()
-  for at, order in reverse orders { first_named[order.batch] = at }
-  found.sort_by_int(row => first_named.get(row.batch) else panic("each row is an order's"))
+  var places = Map<Text?, Int>()
+  for at, batch in batches { places[batch] = at }
+  found.sort_by_int(row => places.get(row.batch) else panic("every order's batch is listed"))
 }
 
 fn tally_by_order(sheets: [SheetReport]) -> Map<Text, Tally> {

@@ -57,8 +57,8 @@ spec fn Decision.is_right_for(self, photo: Photo, size: PrintSize, paper: Paper)
   }
 }
 
-// `batch_names` gives the order of the batches, if the items have any.
-pub fn Plan.new(paper: Paper, items: [Item], batch_names: [Name] = []) -> Plan {
+// `batches` has every item's batch, in the order to print them.
+pub fn Plan.new(paper: Paper, items: [Item], batches: [Name?]) -> Plan {
   claim result.paper == paper and result.items == items
 
   // A family never gets a print with a face cut, whichever sheet it's on.
@@ -76,7 +76,7 @@ pub fn Plan.new(paper: Paper, items: [Item], batch_names: [Name] = []) -> Plan {
     0
   })
 
-  Grouping { groups, bins } = Grouping.of(items, copies, batch_names, paper.bins)
+  Grouping { groups, bins } = Grouping.of(items, copies, batches, paper.bins)
   sheets = imposition.propose(paper, items, copies, groups)
   if not sheet.are_sound(sheets, paper, items, copies) { panic("the packer broke a rule") }
   if not sorting.are_batches_sound(sheets, items) { panic("the batches are mixed") }

@@ -2,11 +2,11 @@ import ./measure { Length, Margin, PrintSize }
 import ./order { Quantity }
 import ./paper { Resolution, Unit }
 import ./photo { Extent, Face, Photo }
-import ./samples { item, sealed, twelve_by_eighteen }
+import ./samples { item, plan_for, sealed, twelve_by_eighteen }
 
 // The orders on each sheet, with a name for each print.
 fn orders_by_sheet(items: [Item]) -> List<Text> {
-  plan = Plan.new(twelve_by_eighteen, items)
+  plan = plan_for(twelve_by_eighteen, items)
   plan.sheets.map(page => page.prints.map(print => items[print.item].order).sorted().join(""))
 }
 
@@ -26,7 +26,7 @@ test "open orders share a sheet, and sealed ones don't" {
 
 test "a held print doesn't hold back the rest of its order" {
   items = [with_face_on_edge(item("a", 4, 6, 1)), item("a", 5, 7, 2), item("a", 12, 18, 1)]
-  expect Plan.new(twelve_by_eighteen, items).decisions
+  expect plan_for(twelve_by_eighteen, items).decisions
     is [:hold(:no_safe_crop), :print(_), :hold(:too_large)]
   expect orders_by_sheet(items) == ["aa"]
 }
@@ -66,7 +66,7 @@ test "resolution is judged before the crop is rounded" {
 test "the other reasons to hold a print come before its resolution" {
   paper = Paper { ..twelve_by_eighteen, min_resolution: 10_000 }
   items = [item("a", 12, 18, 1), with_face_on_edge(item("a", 4, 6, 1)), item("a", 4, 6, 1)]
-  expect Plan.new(paper, items).decisions
+  expect plan_for(paper, items).decisions
     is [:hold(:too_large), :hold(:no_safe_crop), :hold(:low_resolution)]
 }
 
@@ -83,26 +83,26 @@ test "a gap is only needed between prints" {
 test "a block of upright prints and a block of turned ones share a sheet" {
   // Two columns of four upright wallets and two of six turned ones make 20 to a sheet.
   letter = Paper { ..twelve_by_eighteen, width: 8.5, height: 11, edge_margin: 0, gap: 0 }
-  expect Plan.new(letter, [item("a", 1.75, 2.5, 400)]).sheets.size == 20
+  expect plan_for(letter, [item("a", 1.75, 2.5, 400)]).sheets.size == 20
 
   // Six lie one way and four the other.
   eighteen_by_twelve = Paper { ..twelve_by_eighteen, width: 18, height: 12 }
-  expect Plan.new(eighteen_by_twelve, [item("a", 3.5, 5, 10)]).sheets.size == 1
+  expect plan_for(eighteen_by_twelve, [item("a", 3.5, 5, 10)]).sheets.size == 1
 }
 
 test "letter paper goes as far whether it's called 8.5 x 11 or 11 x 8.5" {
   items = [item("a", 2.5, 3.5, 975), item("b", 1.75, 2.5, 1024)]
   upright = Paper { ..twelve_by_eighteen, width: 8.5, height: 11 }
   sideways = Paper { ..twelve_by_eighteen, width: 11, height: 8.5 }
-  expect Plan.new(sideways, items).sheets.size <= 176
-  expect Plan.new(upright, items).sheets.size <= 176
+  expect plan_for(sideways, items).sheets.size <= 176
+  expect plan_for(upright, items).sheets.size <= 176
 }
 
 type Package = List<(Length, Length, Quantity)>
 
 fn sheets_for_package(width: Length, height: Length, package: Package) -> Int {
   items = package.map(line => sealed(item("a", line.0, line.1, line.2)))
-  Plan.new(Paper { ..twelve_by_eighteen, width, height }, items).sheets.size
+  plan_for(Paper { ..twelve_by_eighteen, width, height }, items).sheets.size
 }
 
 expect sheets_for_package(13, 19, [(5, 7, 4), (2.5, 3.5, 8)]) == 1
@@ -112,7 +112,7 @@ expect sheets_for_package(12, 18, [(10, 13, 2), (2.5, 3.5, 4), (2, 3, 8)]) == 2
 
 // Where each of an order's prints lies, sheet by sheet.
 fn places_of(order: Str, items: [Item]) -> List<Text> {
-  Plan.new(twelve_by_eighteen, items).sheets
+  plan_for(twelve_by_eighteen, items).sheets
     .filter(page => items[page.prints[0].item].order == order)
     .map(
       page => "{page.prints.map(print => (items[print.item].size, print.x, print.y, print.is_turned))}"
@@ -133,7 +133,7 @@ test "the largest lengths don't overflow" {
   paper = Paper { ..twelve_by_eighteen, width: 10_000, height: 10_000, edge_margin: 0, gap: 10_000 }
   no_faces = Frozen.of(Photo { id: "logo", width: 1, height: 1, faces: [] })
   items = [item("a", 10_000, 10_000, 5), Item { ..item("b", 0.00001, 10_000, 5), photo: no_faces }]
-  expect Plan.new(Paper { ..paper, safe_inset: 0 }, items).sheets.size == 10
+  expect plan_for(Paper { ..paper, safe_inset: 0 }, items).sheets.size == 10
 }
 
 table Family | is_sealed: Bool {
@@ -172,7 +172,7 @@ test "any job gets a plan, with the right prints, its sheets in order and none b
     if line.is_bad { with_face_on_edge(good) } else { good }
   })
 
-  plan = Plan.new(paper, items)
+  plan = plan_for(paper, items)
   expect plan.sheets.all(page => not page.prints.is_empty())
   for index, line in lines {
     count = plan.sheets.sum(page => page.prints.count(print => print.item == index))
@@ -196,7 +196,7 @@ test "any job gets a plan, with the right prints, its sheets in order and none b
 // Each order is written as its batch, with "!" if it's rush and "?" if it's too large to print.
 // Each sheet is written as its batch, with "!" if it's rush.
 fn batches_by_sheet(orders: Str) -> Text {
-  var items = List<Item>(), names = List<Name>()
+  var items = List<Item>(), names = List<Name?>()
   for index, order in orders.words() {
     batch: Name = order[..1]
     names.push_unique(batch)
@@ -268,7 +268,7 @@ test "any job gets a plan with rush orders, whose sheets all come first" (
 ) {
   set_time_limit(120s)
   items = small_items(orders)
-  names: List<Name> = ["first", "second", "third"]
+  names: List<Name?> = ["first", "second", "third"]
   plan = Plan.new(Paper { ..twelve_by_eighteen, bins }, items, names)
   labels = plan.sheets.map(page => (not page.is_rush, "{page.batch else "-"}"))
 

@@ -99,11 +99,12 @@ pub fn run(paper: Paper, photos: [Photo], orders: [Order], with_packing_list: Bo
     }
   }
 
-  plan = Plan.new(paper, job.items(orders, photos), order.batch_names(orders))
+  batches = order.batches(orders)
+  plan = Plan.new(paper, job.items(orders, photos), batches)
   var summary = Report.of(plan)
   summary.warnings = warning.list(plan, photos)
   if with_packing_list {
-    summary.packing_list = packing_list.rows(orders, summary.sheets, summary.held_back)
+    summary.packing_list = packing_list.rows(orders, batches, summary.sheets, summary.held_back)
   }
 
   proof sheets_keep_rules(summary, plan, orders, photos)

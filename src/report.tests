@@ -1,8 +1,8 @@
 import ./measure { PrintSize }
 import ./photo { Photo }
-import ./samples { item, sealed, twelve_by_eighteen }
+import ./samples { item, plan_for, sealed, twelve_by_eighteen }
 
-fn report_for(items: [Item]) -> Report { Report.of(Plan.new(twelve_by_eighteen, items)) }
+fn report_for(items: [Item]) -> Report { Report.of(plan_for(twelve_by_eighteen, items)) }
 
 test "a print is reported with its place, rotation and crop" {
   expect report_for([item("a", 16, 10, 1)]).sheets[0].prints == [
@@ -65,6 +65,6 @@ test "a job that's all held back wastes nothing" {
 
 test "the waste of many huge sheets doesn't overflow" {
   paper = Paper { ..twelve_by_eighteen, width: 10_000, height: 10_000, edge_margin: 0 }
-  expect Report.of(Plan.new(paper, [item("a", 6000, 10_000, 100)])).totals.waste
+  expect Report.of(plan_for(paper, [item("a", 6000, 10_000, 100)])).totals.waste
     == Waste { area: 4_000_000_000, percent: 40 }
 }

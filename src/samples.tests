@@ -1,10 +1,11 @@
-// Paper and items for the tests of several modules.
+// Paper, items and plans for the tests of several modules.
 import ./job { Item }
 import ./measure { Length, PrintSize }
 import ./name { Name }
 import ./order { Quantity }
 import ./paper { Paper }
 import ./photo { Face, Photo }
+import ./plan { Plan }
 
 pub const twelve_by_eighteen = Paper {
   unit: :inches,
@@ -31,3 +32,6 @@ pub fn item(order: Name, width: Length, height: Length, quantity: Quantity) -> I
 }
 
 pub fn sealed(take open: Item) -> Item { Item { ..open, is_sealed: true } }
+
+// The plan for items that are in no batch.
+pub fn plan_for(paper: Paper, items: [Item]) -> Plan { Plan.new(paper, items, [none]) }

@@ -3,9 +3,8 @@ import ./job { Item }
 import ./measure { Measure }
 import ./paper { Paper, Unit }
 import ./photo { Face, Photo }
-import ./plan { Plan }
 import ./report { Area, Percent, Totals }
-import ./samples { item, sealed, twelve_by_eighteen }
+import ./samples { item, plan_for, sealed, twelve_by_eighteen }
 
 test "every held print is listed with its own quantity and reason, in the paper's unit" {
   (unit, word) = each(
@@ -21,7 +20,7 @@ test "every held print is listed with its own quantity and reason, in the paper'
     Item { ..item("3", 4, 6, 12), family: "de la Cruz", photo: edge },
   ]
 
-  expect render(Report.of(Plan.new(Paper { ..twelve_by_eighteen, unit }, items))) == """
+  expect render(Report.of(plan_for(Paper { ..twelve_by_eighteen, unit }, items))) == """
     Paper: 12 x 18 {word}. Crops are in pixels.
 
     Sheet 1, SEALED for order 2, waste 56 square {word} (25.9%)
