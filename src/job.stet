@@ -21,18 +21,13 @@ pub data Item {
 pub fn items(orders: [Order], photos: [Photo]) -> List<Item> {
   claim succeeds == is_valid(orders, photos)
 
-  // No line is lost, added or changed, and each gets the photo that's listed under its name.
+  // No line is lost, added or changed.
   claim if succeeds { result.map(item => item.request()) == requests(orders) }
+
+  // Each gets the photo that's listed under its name. A sealed order gets only its family's, and
+  // class pictures.
   claim if succeeds {
     every item in result { item.comes_from(orders, photos) }
-  }
-
-  // No sealed order goes ahead with a photo that isn't marked as its family's or as a class
-  // picture.
-  claim if succeeds {
-    every item in result {
-      if item.is_sealed { item.photo.family == item.family or item.photo.class_picture }
-    }
   }
 
   var mistakes = List<Mistake>()

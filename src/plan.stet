@@ -28,10 +28,14 @@ pub type Plan {
   pub readonly bins: Map<Text, Bin>,
 }
   claim @decisions.size == @items.size
+  // Each crop is safe and sharp enough, and each reason to hold a print is true.
   claim every index, item in @items {
     @decisions[index].is_right_for(item.photo, item.size, @paper)
   }
+  // Several crops may be right. Rule 8's proof, in rush.stet, needs two plans to choose the same
+  // one.
   claim every index, item in @items { @decisions[index] == decide(item.photo, item.size, @paper) }
+  // A held item is on no sheet, so every print that's made has a safe crop.
   claim every index, item in @items {
     sheet.times_printed(@sheets, index)
       == if @decisions[index] is :print(_) { item.quantity } else { 0 }
@@ -60,14 +64,6 @@ spec fn Decision.is_right_for(self, photo: Photo, size: PrintSize, paper: Paper)
 // `batches` has every item's batch, in the order to print them.
 pub fn Plan.new(paper: Paper, items: [Item], batches: [Name?]) -> Plan {
   claim result.paper == paper and result.items == items
-
-  // A family never gets a print with a face cut, whichever sheet it's on.
-  claim every page in result.sheets {
-    every print in page.prints {
-      result.decisions[print.item] is :print(chosen)
-        and chosen.is_safe_for(items[print.item].photo, items[print.item].size, paper.safe_inset)
-    }
-  }
 
   decisions = items.map(item => decide(item.photo, item.size, paper))
   copies = List.filled_by(items.size, index => if decisions[index] is :print(_) {

@@ -16,7 +16,7 @@ import ./rules
 import ./sheet { Placement }
 import ./warning { Warning }
 
-// The numbered rules are those in NOTES.md. Rule 8 compares two runs, so it's in rush.stet.
+// The numbered rules are those in NOTES.md.
 pub fn run(paper: Paper, photos: [Photo], orders: [Order], with_packing_list: Bool) -> Report
     fails Mistakes {
   // A job is refused just when it has a mistake.
@@ -93,6 +93,8 @@ pub fn run(paper: Paper, photos: [Photo], orders: [Order], with_packing_list: Bo
     }
   }
 
+  // Rule 8 compares two runs, so it's proved in rush.stet. That proof needs this claim, to compare
+  // the plans behind the two reports.
   claim if succeeds {
     any source: Plan {
       is_plan_for(source, paper, photos, orders) and result.describes(source)

@@ -110,6 +110,8 @@ pub spec fn SheetReport.describes(self, page: Sheet, plan: Plan) -> Bool {
       or any print in page.prints { plan.items.get(print.item) is some(item) and item.is_sealed })
 }
 
+// `rounds` says that the reported crop is accurate, whatever `window` does. Rule 8's proof, in
+// rush.stet, also needs the `==`, to show that two reports round one crop to the same numbers.
 pub spec fn PlacedPrint.describes(self, print: Placement, plan: Plan) -> Bool {
   plan.items.get(print.item) is some(item)
     and plan.decisions[print.item] is :print(chosen)

@@ -1,4 +1,8 @@
-// Rule 8 in NOTES.md, which compares two runs. There's no code here, only its proof.
+// Rule 8 in NOTES.md, which compares two runs. There's no code here, only its proof. Three facts
+// are claimed elsewhere just for it:
+// - `planner.run` claims that its report describes some plan for the files.
+// - `Plan` claims that each decision is the one that `decide` makes, which isn't told about rush.
+// - `PlacedPrint.describes` says that a reported crop is the chosen one's `window`.
 import ./job
 import ./order { Order }
 import ./paper { Paper }
