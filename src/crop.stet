@@ -246,14 +246,14 @@ pub type Pixels = Decimal(3)
 // Each number is within half a thousandth of a pixel of the crop's.
 pub spec fn Window.rounds(self, crop: Crop, size: PrintSize) -> Bool {
   Scale { pixels, length } = crop.scale
-  is_nearest(@x, crop.left, length)
-    and is_nearest(@y, crop.top, length)
-    and is_nearest(@width, pixels * size.width.units, length)
-    and is_nearest(@height, pixels * size.height.units, length)
+  is_rounded_half_even(@x, crop.left, length)
+    and is_rounded_half_even(@y, crop.top, length)
+    and is_rounded_half_even(@width, pixels * size.width.units, length)
+    and is_rounded_half_even(@height, pixels * size.height.units, length)
 }
 
 // A tie goes to the even side.
-spec fn is_nearest(rounded: Pixels, fractions: Int, length: Int) -> Bool {
+spec fn is_rounded_half_even(rounded: Pixels, fractions: Int, length: Int) -> Bool {
   error = 2 * (rounded.units * length - 1000 * fractions)
   -length < error < length or ((error == length or error == -length) and rounded.units % 2 == 0)
 }
@@ -292,7 +292,7 @@ pub fn Crop.window(self, size: PrintSize) -> Window {
 }
 
 fn Scale.to_pixels(self, fractions: Int) -> Pixels {
-  claim is_nearest(result, fractions, @length)
+  claim is_rounded_half_even(result, fractions, @length)
 
   Pixels.from_ratio(fractions, @length, :half_even) else panic("a crop is no larger than its photo")
 }

@@ -103,9 +103,9 @@ fn items_in(order: Order, photos_by_id: PhotosById, edit mistakes: List<Mistake>
     }
 
     if order.sealed and photo.family is some(owner) and owner != order.family {
-      mistakes.push(:foreign_photo(order.id, line.photo))
+      mistakes.push(:sealed_with_foreign_photo(order.id, line.photo))
     } else if order.sealed and photo.family is none and not photo.class_picture {
-      mistakes.push(:unmarked_photo(order.id, line.photo))
+      mistakes.push(:sealed_with_unmarked_photo(order.id, line.photo))
     } else if line.quantity > 0 {
       found.push(Item {
         order: order.id,

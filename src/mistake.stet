@@ -6,8 +6,8 @@ pub type Mistake =
   | repeated_order(order: Name)
   | missing_batch(order: Name)
   | unknown_photo(order: Name, photo: Name)
-  | foreign_photo(order: Name, photo: Name)
-  | unmarked_photo(order: Name, photo: Name)
+  | sealed_with_foreign_photo(order: Name, photo: Name)
+  | sealed_with_unmarked_photo(order: Name, photo: Name)
 
 pub data Mistakes { all: List<Mistake> }
 
@@ -17,9 +17,10 @@ pub fn Mistake.message(self) -> Text {
     :repeated_order(order) => "order {order} is listed more than once"
     :missing_batch(order) => "order {order} has no batch, but other orders do"
     :unknown_photo(order, photo) => "order {order} asks for photo {photo}, which isn't listed"
-    :foreign_photo(order, photo) =>
+    :sealed_with_foreign_photo(order, photo) =>
       "order {order} is sealed, but asks for photo {photo}, which is another family's"
-    :unmarked_photo(order, photo) => "order {order} is sealed, but asks for photo {photo}, "
-      + "which has no family and isn't a class picture"
+    :sealed_with_unmarked_photo(order, photo) =>
+      "order {order} is sealed, but asks for photo {photo}, "
+        + "which has no family and isn't a class picture"
   }
 }

@@ -1,6 +1,7 @@
 // The whole plan: what becomes of each item, and the sheets that carry the prints.
 import ./crop { Crop }
 import ./grouping { Bin, Grouping }
+import ./grouping_checks
 import ./imposition
 import ./job { Item }
 import ./measure { PrintSize }
@@ -8,7 +9,6 @@ import ./name { Name }
 import ./paper { Paper }
 import ./photo { Photo }
 import ./sheet { Sheet }
-import ./sorting
 
 pub type Decision = print(Crop) | hold(HoldReason)
 
@@ -32,8 +32,8 @@ pub type Plan {
   claim every index, item in @items {
     @decisions[index].is_right_for(item.photo, item.size, @paper)
   }
-  // Several crops may be right. Rule 8's proof, in rush.stet, needs two plans to choose the same
-  // one.
+  // Several crops may be right, and the proof that rush changes no print needs two plans to choose
+  // the same one.
   claim every index, item in @items { @decisions[index] == decide(item.photo, item.size, @paper) }
   // A held item is on no sheet, so every print that's made has a safe crop.
   claim every index, item in @items {
@@ -45,9 +45,9 @@ pub type Plan {
       and page.keeps_gaps(@paper, @items)
       and page.keeps_seal(@items)
   }
-  claim sorting.keeps_batches(@sheets, @items)
-  claim sorting.keeps_rush(@sheets, @items)
-  claim sorting.keeps_bins(@sheets, @items, @bins, @paper.bins)
+  claim grouping_checks.keeps_batches(@sheets, @items)
+  claim grouping_checks.keeps_rush(@sheets, @items)
+  claim grouping_checks.keeps_bins(@sheets, @items, @bins, @paper.bins)
 
 spec fn Decision.is_right_for(self, photo: Photo, size: PrintSize, paper: Paper) -> Bool {
   match self {
@@ -75,9 +75,12 @@ pub fn Plan.new(paper: Paper, items: [Item], batches: [Name?]) -> Plan {
   Grouping { groups, bins } = Grouping.of(items, copies, batches, paper.bins)
   sheets = imposition.propose(paper, items, copies, groups)
   if not sheet.are_sound(sheets, paper, items, copies) { panic("the packer broke a rule") }
-  if not sorting.are_batches_sound(sheets, items) { panic("the batches are mixed") }
-  if not sorting.is_rush_sound(sheets, items) { panic("a rush print is out of place") }
-  if not sorting.are_bins_sound(sheets, items, bins, paper.bins) { panic("the bins are mixed") }
+  if not grouping_checks.are_batches_sound(sheets, items) { panic("the batches are mixed") }
+  if not grouping_checks.is_rush_sound(sheets, items) { panic("a rush print is out of place") }
+  if not grouping_checks.are_bins_sound(sheets, items, bins, paper.bins) {
+    panic("the bins are mixed")
+  }
+
   Plan { paper, items, decisions, sheets, bins }
 }
 

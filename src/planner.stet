@@ -93,8 +93,8 @@ pub fn run(paper: Paper, photos: [Photo], orders: [Order], with_packing_list: Bo
     }
   }
 
-  // Rule 8 compares two runs, so it's proved in rush.stet. That proof needs this claim, to compare
-  // the plans behind the two reports.
+  // Rule 8 compares two runs, so it's in proofs/rush_changes_no_print.stet. That proof needs this
+  // claim, to compare the plans behind the two reports.
   claim if succeeds {
     any source: Plan {
       is_plan_for(source, paper, photos, orders) and result.describes(source)

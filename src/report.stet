@@ -110,8 +110,8 @@ pub spec fn SheetReport.describes(self, page: Sheet, plan: Plan) -> Bool {
       or any print in page.prints { plan.items.get(print.item) is some(item) and item.is_sealed })
 }
 
-// `rounds` says that the reported crop is accurate, whatever `window` does. Rule 8's proof, in
-// rush.stet, also needs the `==`, to show that two reports round one crop to the same numbers.
+// `rounds` says that the reported crop is accurate, whatever `window` does. The proof that rush
+// changes no print also needs the `==`, to show that two reports round a crop to the same numbers.
 pub spec fn PlacedPrint.describes(self, print: Placement, plan: Plan) -> Bool {
   plan.items.get(print.item) is some(item)
     and plan.decisions[print.item] is :print(chosen)
@@ -165,11 +165,12 @@ spec fn SheetReport.printed_area(self) -> Int {
 // `whole` and `used` count ten-billionths of a square unit.
 spec fn Waste.is_rest_of(self, whole: Int, used: Int) -> Bool {
   if whole == 0 { return @area == 0 and @percent == 0 }
-  is_nearest(@area.units, 100 * (whole - used), 10_000_000_000)
-    and is_nearest(@percent.units, 1000 * (whole - used), whole)
+  is_within_half(@area.units, 100 * (whole - used), 10_000_000_000)
+    and is_within_half(@percent.units, 1000 * (whole - used), whole)
 }
 
-spec fn is_nearest(rounded: Int, numerator: Int, denominator: Int) -> Bool {
+// A tie may go either way.
+spec fn is_within_half(rounded: Int, numerator: Int, denominator: Int) -> Bool {
   -denominator <= 2 * (rounded * denominator - numerator) <= denominator
 }
 

@@ -28,12 +28,12 @@ fn sheet_section(sheet: SheetReport, unit: Str) -> Text {
   rush = if sheet.rush { ", RUSH" } else { "" }
   batch = if sheet.batch is some(name) { ", batch {name}" } else { "" }
   owner = if sheet.sealed_for is some(order) { "SEALED for order {order}" } else { "shared" }
-  warning = if sheet.missing is some(count) { ", INCOMPLETE ({count} held back)" } else { "" }
+  incomplete = if sheet.missing is some(count) { ", INCOMPLETE ({count} held back)" } else { "" }
   round = if sheet.round is some(count) { ", round {count}" } else { "" }
   has_bins = sheet.round is not none
   var header: List<Text> = ["order", "family", "photo", "size", "x", "y", "rotation", "crop"]
   if has_bins { header.insert(bin_column, "bin") }
-  "Sheet {sheet.number}{rush}{batch}, {owner}{warning}{round}, waste {waste(sheet.waste, unit)}\n"
+  "Sheet {sheet.number}{rush}{batch}, {owner}{incomplete}{round}, waste {waste(sheet.waste, unit)}\n"
     + columns(header, sheet.prints.map(print => print_row(print, has_bins)))
 }
 

@@ -3,12 +3,13 @@ import ./job { Item }
 import ./photo { Photo }
 import ./plan { Plan }
 
-pub type Warning = no_faces(photo: Text) | foreign_photo(order: Text, photo: Text)
+pub type Warning = no_faces(photo: Text) | open_with_foreign_photo(order: Text, photo: Text)
 
 pub fn Warning.message(self) -> Text {
   match self {
     :no_faces(photo) => "photo {photo} has no faces listed, so check its crop"
-    :foreign_photo(order, photo) => "order {order} gets photo {photo}, which is another family's"
+    :open_with_foreign_photo(order, photo) =>
+      "order {order} gets photo {photo}, which is another family's"
   }
 }
 
@@ -16,7 +17,7 @@ pub fn Warning.message(self) -> Text {
 pub spec fn Warning.is_about(self, order: Text, family: Text, photo: Photo) -> Bool {
   match self {
     :no_faces(id) => id == photo.id and photo.faces.is_empty()
-    :foreign_photo(buyer, id) =>
+    :open_with_foreign_photo(buyer, id) =>
       (buyer, id) == (order, photo.id) and photo.family is some(owner) and owner != family
   }
 }
@@ -84,10 +85,10 @@ fn about_faces(placed: [Item], photos: [Photo]) -> List<Warning> {
 fn about_families(placed: [Item]) -> List<Warning> {
   claim every given: Warning {
     result.has(given)
-      == (given is :foreign_photo(_, _)
+      == (given is :open_with_foreign_photo(_, _)
         and any item in placed { given.is_about(item.order, item.family, item.photo) })
   }
 
   foreign = placed.filter(item => item.photo.family is some(owner) and owner != item.family)
-  Set.of(foreign.map(item => Warning.foreign_photo(item.order, item.photo.id))).keys()
+  Set.of(foreign.map(item => Warning.open_with_foreign_photo(item.order, item.photo.id))).keys()
 }

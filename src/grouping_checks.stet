@@ -1,5 +1,5 @@
-// The rules for sorting a day's sheets. Like the packer, the grouping is only trusted to propose:
-// the checks here are proved to accept nothing that breaks a rule.
+// Checks a plan's batches, rush sheets and bins. Like the packer, the grouping is only trusted to
+// propose: these checks are proved to accept nothing that breaks a rule.
 import ./grouping { Bin }
 import ./job { Item }
 import ./name { Name }

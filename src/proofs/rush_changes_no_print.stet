@@ -3,13 +3,13 @@
 // - `planner.run` claims that its report describes some plan for the files.
 // - `Plan` claims that each decision is the one that `decide` makes, which isn't told about rush.
 // - `PlacedPrint.describes` says that a reported crop is the chosen one's `window`.
-import ./job
-import ./order { Order }
-import ./paper { Paper }
-import ./photo { Photo }
-import ./plan { Plan }
-import ./planner
-import ./report { Report }
+import ../job
+import ../order { Order }
+import ../paper { Paper }
+import ../photo { Photo }
+import ../plan { Plan }
+import ../planner
+import ../report { Report }
 
 // Whichever orders are made rush, the held list is the same, and so is the crop of any photo at any
 // size.
