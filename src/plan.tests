@@ -220,9 +220,10 @@ test "a batch's rush orders leave its others where they were" {
   expect batches_by_sheet("A B C C! B! D!") == "B! C! D! A B C"
 }
 
-test "an order with nothing placed doesn't move its batch" {
+test "an order with nothing placed has no sheet, but sets its batch's place if it's the first" {
   expect batches_by_sheet("A B B!?") == "A B"
   expect batches_by_sheet("A! A? B!") == "A! B!"
+  expect batches_by_sheet(each("B? A B", "B!? A B")) == "B A"
 }
 
 type Class = first | second | third
@@ -248,34 +249,22 @@ fn small_items(orders: SmallOrders) -> List<Item> {
 }
 
 // `Plan.new` would also panic if the grouping mixed batches or bins.
-test "any job gets a plan with batches and bins, and its rounds are numbered with no gap" (
+test "any job gets a plan, with rush sheets first, batches in order and no round skipped" (
   orders: SmallOrders,
   bins: FewBins,
 ) {
-  set_time_limit(120s)
-  items = small_items(orders).map(each_item => Item { ..each_item, is_rush: false })
-  plan = Plan.new(Paper { ..twelve_by_eighteen, bins }, items, ["third", "second", "first"])
-  expect plan.sheets.filter_map(page => page.batch).reversed().is_sorted()
+  set_time_limit(240s)
 
-  var rounds = plan.sheets.filter_map(page => page.round)
-  rounds.dedup()
-  expect rounds == List.filled_by(rounds.size, index => index + 1)
-}
+  // Drawn orders are seldom all ordinary, so each job is also tried with no rush.
+  drawn = small_items(orders)
+  items = each(drawn, drawn.map(each_item => Item { ..each_item, is_rush: false }))
+  batches: List<Name?> = ["third", "first", "second"]
+  sheets = Plan.new(Paper { ..twelve_by_eighteen, bins }, items, batches).sheets
+  places =
+    sheets.map(page => (not page.is_rush, batches.find(page.batch) else panic("it's listed")))
+  expect places.is_sorted()
 
-test "any job gets a plan with rush orders, whose sheets all come first" (
-  orders: SmallOrders,
-  bins: FewBins,
-) {
-  set_time_limit(120s)
-  items = small_items(orders)
-  names: List<Name?> = ["first", "second", "third"]
-  plan = Plan.new(Paper { ..twelve_by_eighteen, bins }, items, names)
-  labels = plan.sheets.map(page => (not page.is_rush, "{page.batch else "-"}"))
-
-  // The rush sheets and then the rest, each by batch.
-  expect labels == labels.sorted()
-
-  var rounds = plan.sheets.filter_map(page => page.round)
+  var rounds = sheets.filter_map(page => page.round)
   rounds.dedup()
   expect rounds == List.filled_by(rounds.size, index => index + 1)
 }
