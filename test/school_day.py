@@ -73,14 +73,30 @@ def run(photos, orders, floor, bins=0, flags=()):
     for name, contents in files.items():
         with open(name, "w") as file:
             json.dump(contents, file)
-    done = subprocess.run([os.environ["PROGRAM"], "--json", *flags, *files], capture_output=True)
-    is_short = any(held_copies(order, photos, floor) for order in orders.values())
-    assert done.returncode == (1 if is_short else 0), done.stderr
+    return subprocess.run([os.environ["PROGRAM"], "--json", *flags, *files], capture_output=True)
+
+
+def checked_output(photos, orders, floor, bins=0, flags=()):
+    """What the program prints, once its exit code and its messages have been checked."""
+    done = run(photos, orders, floor, bins, flags)
+    check_exit_code(done, photos, orders, floor)
+    check_messages(done, photos, orders, floor)
+    return done.stdout
+
+
+def parse(output):
+    return json.loads(output, parse_float=Fraction)
+
+
+def check_exit_code(done, photos, orders, floor):
+    assert done.returncode == (1 if holds_any(photos, orders, floor) else 0), done.stderr
+
+
+def check_messages(done, photos, orders, floor):
     messages = done.stderr.decode().splitlines()
-    if is_short:
+    if holds_any(photos, orders, floor):
         assert messages.pop().endswith("held back"), done.stderr
     assert messages == [f"impose: warning: {w}" for w in expected_warnings(photos, orders, floor)]
-    return done.stdout
 
 
 def expected_warnings(photos, orders, floor):
@@ -133,6 +149,10 @@ def ordered_copies(order):
 def held_copies(order, photos, floor):
     held = [line for line in order["prints"] if reason_to_hold(line, photos[line["photo"]], floor)]
     return sum(line["quantity"] for line in held)
+
+
+def holds_any(photos, orders, floor):
+    return any(held_copies(order, photos, floor) for order in orders.values())
 
 
 def check_crop(placed, photo, floor):
@@ -190,9 +210,9 @@ def count(lines):
 
 
 def check_job(photos, orders, floor=0, bins=0):
-    output = run(photos, orders, floor, bins)
-    assert run(photos, orders, floor, bins) == output, "the same job got two plans"
-    plan = json.loads(output, parse_float=Fraction)
+    output = checked_output(photos, orders, floor, bins)
+    assert checked_output(photos, orders, floor, bins) == output, "the same job got two plans"
+    plan = parse(output)
     for sheet in plan["sheets"]:
         check_sheet(sheet, photos, orders, floor)
     check_envelopes(plan["sheets"], orders)
@@ -230,11 +250,6 @@ def by_batch(orders):
     return [[order for order in orders.values() if order.get("batch") == name] for name in names]
 
 
-def splits_a_part(sheets):
-    runs = [part for part, _ in groupby((s.get("batch"), s.get("rush")) for s in sheets)]
-    return len(runs) != len(set(runs))
-
-
 def expected_parts(photos, orders, floor):
     """Each batch's rush orders and then each batch's others."""
     printing = [
@@ -260,8 +275,22 @@ def expected_groups(photos, orders, floor, bins):
             yield waiting, None
 
 
+def expected_places(groups):
+    """The round and the bin of each order that takes one, by its id."""
+    return {
+        order["id"]: dict(round=round_number, bin=bin_number)
+        for group, round_number in groups
+        if round_number
+        for bin_number, order in enumerate(group, 1)
+    }
+
+
 def without_none(fields):
     return {name: value for name, value in fields.items() if value is not None}
+
+
+def without_batch_or_rush(orders):
+    return {order["id"]: without_none(dict(order, batch=None, rush=None)) for order in orders}
 
 
 def crops(plan):
@@ -270,27 +299,32 @@ def crops(plan):
     return Counter(repr([placed[field] for field in fields]) for placed in prints)
 
 
-def check_sorting(photos, orders, floor=0, bins=0):
+def check_groups_are_laid_out_alone(plan, photos, groups, floor):
     """Plans each group as a job of its own, with no batch, bins or rush, and labels its sheets
     here."""
-    plan = check_job(photos, orders, floor, bins)
-    sheets, places = [], {}
-    for group, round_number in expected_groups(photos, orders, floor, bins):
-        if round_number:
-            places |= {o["id"]: dict(round=round_number, bin=n) for n, o in enumerate(group, 1)}
-        alone = {order["id"]: without_none(dict(order, batch=None, rush=None)) for order in group}
+    sheets, places = [], expected_places(groups)
+    for group, round_number in groups:
         pictured = {line["photo"]: photos[line["photo"]] for o in group for line in o["prints"]}
-        for sheet in json.loads(run(pictured, alone, floor), parse_float=Fraction)["sheets"]:
+        alone = parse(checked_output(pictured, without_batch_or_rush(group), floor))
+        for sheet in alone["sheets"]:
             if round_number:
                 sheet["prints"] = [dict(p, bin=places[p["order"]]["bin"]) for p in sheet["prints"]]
             labels = dict(number=len(sheets) + 1, batch=group[0].get("batch"), round=round_number,
                           rush=group[0].get("rush") or None)
             sheets.append(sheet | without_none(labels))
     assert plan["sheets"] == sheets
-    assert not splits_a_part(plan["sheets"])
 
-    rows = []
-    carried = [{placed["order"] for placed in sheet["prints"]} for sheet in sheets]
+
+def check_no_part_is_split(plan):
+    """A batch's rush sheets are consecutive, and so are its others."""
+    runs = [part for part, _ in groupby((s.get("batch"), s.get("rush")) for s in plan["sheets"])]
+    assert len(runs) == len(set(runs))
+
+
+def check_packing_list(plan, photos, orders, groups, floor, bins):
+    """--packing-list adds the right rows, and changes nothing else."""
+    rows, places = [], expected_places(groups)
+    carried = [{placed["order"] for placed in sheet["prints"]} for sheet in plan["sheets"]]
     for order in filter(ordered_copies, sum(by_batch(orders), [])):
         held = held_copies(order, photos, floor)
         rows.append(without_none(dict(
@@ -299,35 +333,89 @@ def check_sorting(photos, orders, floor=0, bins=0):
             sheets=[number for number, ids in enumerate(carried, 1) if order["id"] in ids],
             **places.get(order["id"], {}),
         )))
-    listed = json.loads(run(photos, orders, floor, bins, ["--packing-list"]), parse_float=Fraction)
+    listed = parse(checked_output(photos, orders, floor, bins, ["--packing-list"]))
     assert listed == dict(plan, packing_list=rows)
 
-    unsorted = {n: without_none(dict(orders[n], batch=None, rush=None)) for n in orders}
-    plain = json.loads(run(photos, unsorted, floor), parse_float=Fraction)
+
+def check_grouping_changes_no_print(plan, photos, orders, floor):
+    """With no batches, bins or rush, the same prints are held, and the rest have the same crops."""
+    plain = parse(checked_output(photos, without_batch_or_rush(orders.values()), floor))
     assert plan["held_back"] == plain["held_back"]
     assert crops(plan) == crops(plain)
 
 
-school_day = check_job(*make_job(random.Random(1)))
-assert school_day["totals"]["sheets"] <= 1902, "the packing got worse"
-check_job(*make_untidy_job(random.Random(2)))
-check_job(*make_untidy_job(random.Random(2)), floor=400)
+def check_grouped_job(photos, orders, floor=0, bins=0):
+    plan = check_job(photos, orders, floor, bins)
+    groups = list(expected_groups(photos, orders, floor, bins))
+    check_groups_are_laid_out_alone(plan, photos, groups, floor)
+    check_no_part_is_split(plan)
+    check_packing_list(plan, photos, orders, groups, floor, bins)
+    check_grouping_changes_no_print(plan, photos, orders, floor)
 
-check_sorting(*in_classes(random.Random(3), *make_job(random.Random(1)), classes=20), bins=24)
-check_sorting(*make_untidy_job(random.Random(2)), bins=7)
-for bin_count in [0, 1, 3]:
-    untidy = in_classes(random.Random(4), *make_untidy_job(random.Random(2)), classes=30)
-    check_sorting(*untidy, floor=400, bins=bin_count)
 
-# Rush orders with no batches, in whole batches, in part of one batch, and scattered over many.
-for bin_count in [0, 3]:
-    coin = random.Random(5)
-    untidy = make_untidy_job(random.Random(2))
-    check_sorting(*with_rush(*untidy, lambda _: coin.random() < 0.2), floor=400, bins=bin_count)
-    untidy = in_classes(random.Random(4), *untidy, classes=30)
-    for rule in [
-        lambda order: order["batch"].endswith("7"),
-        lambda order: order["batch"] == "class 12" and coin.random() < 0.5,
-        lambda order: order["batch"].endswith("7") or coin.random() < 0.2,
-    ]:
-        check_sorting(*with_rush(*untidy, rule), floor=400, bins=bin_count)
+def school_day():
+    return make_job(random.Random(1))
+
+
+def untidy_day():
+    return make_untidy_job(random.Random(2))
+
+
+def untidy_classes():
+    return in_classes(random.Random(4), *untidy_day(), classes=30)
+
+
+def test_school_day():
+    plan = check_job(*school_day())
+    assert plan["totals"]["sheets"] <= 1902, "the packing got worse"
+
+
+def test_untidy_day_with_and_without_a_floor():
+    check_job(*untidy_day())
+    check_job(*untidy_day(), floor=400)
+
+
+def test_school_day_in_classes_with_bins():
+    check_grouped_job(*in_classes(random.Random(3), *school_day(), classes=20), bins=24)
+
+
+def test_bins_with_no_classes():
+    check_grouped_job(*untidy_day(), bins=7)
+
+
+def test_classes_with_few_bins_or_none():
+    for bins in [0, 1, 3]:
+        check_grouped_job(*untidy_classes(), floor=400, bins=bins)
+
+
+def test_rush_orders():
+    for bins in [0, 3]:
+        for job in rush_jobs(random.Random(5)):
+            check_grouped_job(*job, floor=400, bins=bins)
+
+
+def rush_jobs(coin):
+    def at_random(_order):
+        return coin.random() < 0.2
+
+    def in_whole_classes(order):
+        return order["batch"].endswith("7")
+
+    def in_part_of_one_class(order):
+        return order["batch"] == "class 12" and coin.random() < 0.5
+
+    def in_whole_classes_and_at_random(order):
+        return in_whole_classes(order) or at_random(order)
+
+    yield with_rush(*untidy_day(), at_random)
+    for is_rush in [in_whole_classes, in_part_of_one_class, in_whole_classes_and_at_random]:
+        yield with_rush(*untidy_classes(), is_rush)
+
+
+if __name__ == "__main__":
+    test_school_day()
+    test_untidy_day_with_and_without_a_floor()
+    test_school_day_in_classes_with_bins()
+    test_bins_with_no_classes()
+    test_classes_with_few_bins_or_none()
+    test_rush_orders()
