@@ -29,41 +29,17 @@ None.
 ## Other rules that a user would notice
 - An 8 x 10 is never made as a 10 x 8: a size is the picture's width and then its height, as
   ordered. A print may lie sideways on the sheet, but its crop is never turned.
-- A print larger than the paper is held back.
-- Two orders never share a sealed sheet, even if they're one family's.
-- Holding a print back doesn't hold back the rest of its order, even a sealed one. An order whose
-  prints are all held has no sheet to mark, and appears only in the held list.
-- A crop zooms in to save a face near the photo's edge, as little as it can. Only `min_resolution`
-  limits how far.
+- Only `min_resolution` limits how far a crop zooms in to save a face.
 - A crop sits in the middle of the positions that are safe. So it's centered if every position is,
   and otherwise shifts toward the faces.
-- A batch, or a job that has none, is printed in two parts: its rush orders, and the others. The
-  parts share no sheet and no round.
-- Among the rush sheets, and again among the others, batches come in the order that the file first
-  names them, on any order, even one that prints nothing.
-- Within a part, sealed orders come first, in the order of the file and each on consecutive sheets.
-  The shared sheets follow, and an open order may be spread over many of them.
-- With bins, each part's open orders go into rounds in the order of the file, `bins` at a time. An
-  order with nothing placed takes no bin. Rounds share no sheets, and are numbered through the plan.
-- Each round is laid out as if its orders were the whole job. Without bins, so is each part.
 - Toward the limit of three sizes for the fewest sheets, an 8 x 10 and a 10 x 8 count as one. A
-  straight cut runs down a strip that's a whole `gap` wide. The search's layout stays unless another
-  saves a sheet.
-- The packing list has a row for each order that asks for a print, by batch as the file first names
-  them and then in the order of the file. The held list is in the order of the file, whatever the
-  batches. Rush moves no row of either.
-- One mistake refuses the whole job: an unknown field, a face outside its photo, a class picture
-  with a `family` (ordered or not), a name that's blank, has control characters or begins or ends
-  with white space, a repeated id, an order for a photo that isn't listed or that it may not have, or
-  an order with no batch when another has one.
+  straight cut runs down a strip that's a whole `gap` wide.
 - White space is what Unicode calls so. That takes in tabs and line breaks, but not zero-width
   characters, which some scripts need at the end of a word. A name that's all white space is refused
   as blank.
 - Ids, families and batches are compared exactly as they're written.
 - A `batch` of `null` is no batch, but a `rush` of `null` is refused. `bins` is written without a
   point, so `24.0` is refused.
-- An open order may ask for any photo, marked or not, since its prints are sorted by hand. Another
-  family's gets a warning.
 - A photo with no faces listed gets its warning even if its crop trims nothing.
 - If the plan couldn't be written, that's the only message: no warnings and no held count follow.
 - A line with a quantity of 0 prints nothing and isn't reported, but a mistake in it still

@@ -10,6 +10,7 @@ with scenarios
 const class_paper: Str = embed "../example/by_class/paper.json"
 const class_orders: Str = embed "../example/by_class/orders.json"
 const class_plan: Str = embed "../example/by_class/plan.txt"
+const readme: Str = embed "../README.md"
 
 // Runs `scene` on a machine that has the job in the files "paper", "photos" and "orders".
 fn with_job(job: Job, scene: fn()) {
@@ -39,6 +40,10 @@ test "the example's plan is printed, and its held print gives exit code 1" {
 test "the example with batches, bins and a packing list is printed" {
   job = Job { ..example, paper: class_paper, orders: class_orders }
   expect run_job(job, "--packing-list").stdout == class_plan
+}
+
+test "README.md shows the example's orders and its plan" {
+  expect readme.contains(example.orders) and readme.contains(example_plan)
 }
 
 test "--json prints the plan for another program" {
